@@ -1,0 +1,21 @@
+# Notes
+
+## Open questions about the spec
+- **Is it enough for an item to reach the front in date?** The spec asks only that, so that's the
+  rule. An item may still expire while it waits at the front for its own buyer, most of all in a
+  slow slot.
+- **Do the items that are already in a slot all sell?** They're taken to. "Current contents" is read
+  as a count with no dates, so a driver who throws some out leaves a shorter line than was planned.
+- **Whose days of supply are evened out?** The spec says machines, so two slots of one product in
+  one machine count together, even if one is full and the other is empty.
+
+## Rules that must always hold
+1. No packed item is expected to expire before it reaches the front of its slot, counting what's
+   there already and the new items that are loaded ahead of it.
+2. No slot is overfilled, or given another slot's product.
+3. The lists never promise more of a product with a given date than the warehouse holds.
+4. A scarce product is shared fairly: no item could go to a machine with fewer days of supply than
+   its own machine would have without it, unless room or freshness rules that out.
+5. No slot that sells is left short while the warehouse could fill it, even by swapping dates
+   between slots.
+6. The order of the rows in the files changes nothing.

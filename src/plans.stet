@@ -1,0 +1,97 @@
+// The record of what goes in each slot. Its claims are the rules that keep a packing list safe, and
+// `Plan.pack` is the only way to add to it, so they hold however the stock is shared out.
+import time { Date }
+import ./slots { Count, Slot }
+
+// The warehouse's stock of one product with one expiration date.
+pub data Lot { product: Text, expires: Date, quantity: Count }
+
+// Items that are loaded one after another. `lot` is an index into `Plan.lots`.
+pub data Batch { lot: Size, count: Count }
+
+// What's added to one slot, from front to back, and how many items the slot then holds.
+pub data Refill { slot: Slot, batches: List<Batch>, filled: Count }
+
+pub type Plan {
+  pub readonly delivery: Date,
+  pub readonly refills: List<Refill>,
+  pub readonly lots: List<Lot>,
+  pub readonly left: List<Count>,  // What stays in the warehouse, for each lot.
+}
+  // No slot is overfilled.
+  claim every refill in @refills {
+    refill.filled == held_after(refill.slot, refill.batches) <= refill.slot.capacity
+  }
+  // Each item is the slot's own product, and reaches the front in date.
+  claim every refill in @refills { is_sound(refill.slot, refill.batches, @lots, @delivery) }
+  // Each item of a lot is either packed once or left in the warehouse.
+  claim @left.size == @lots.size and every lot in 0..@lots.size {
+    @refills.sum(refill => taken(refill.batches, lot)) + @left[lot] == @lots[lot].quantity
+  }
+
+spec fn held_after(slot: Slot, batches: [Batch]) -> Int {
+  slot.contents + batches.sum(batch => batch.count)
+}
+
+spec fn taken(batches: [Batch], lot: Int) -> Int {
+  batches.sum(batch => if batch.lot == lot { batch.count } else { 0 })
+}
+
+// A batch's last item waits the longest, so that's the one to check.
+spec fn is_sound(slot: Slot, batches: [Batch], lots: [Lot], delivery: Date) -> Bool {
+  every at, batch in batches {
+    batch.count > 0
+      and batch.lot < lots.size
+      and lots[batch.lot].product == slot.product
+      and sells_in_time(
+        slot,
+        held_after(slot, batches[..at]) + batch.count - 1,
+        time.days_between(delivery, lots[batch.lot].expires),
+      )
+  }
+}
+
+spec fn sells_in_time(slot: Slot, items: Int, days: Int) -> Bool {
+  days >= 0 and items * 1_000_000 <= slot.daily_sales.units * days
+}
+
+// Returns a plan in which nothing is packed yet.
+pub fn Plan.new(all_slots: [Slot], take lots: List<Lot>, delivery: Date) -> Plan {
+  claim result.refills.map(refill => refill.slot) == all_slots
+  claim result.lots == old lots and result.delivery == delivery
+
+  refills = all_slots.map(slot => Refill { slot, batches: [], filled: slot.contents })
+  left = lots.map(lot => lot.quantity)
+  Plan { delivery, refills, lots, left }
+}
+
+pub fn Refill.has_room(self) -> Bool { @filled < @slot.capacity }
+
+// Says whether an item of `lot` may go at the back of the slot of `@refills[at]`.
+pub fn Plan.can_pack(self, at: Size, lot: Size) -> Bool {
+  refill = @refills[at]
+  @left[lot] > 0
+    and refill.has_room()
+    and refill.slot.stays_fresh(refill.filled, @delivery, @lots[lot].expires)
+    and refill.slot.product == @lots[lot].product
+}
+
+// Moves one item of `lot` from the warehouse to the back of the slot of `@refills[at]`.
+pub fn Plan.pack(edit self, at: Size, lot: Size) {
+  proved require at < @refills.size and lot < @lots.size and @can_pack(at, lot)
+  claim @refills[at].filled == (old @refills)[at].filled + 1
+  claim @refills.map(refill => refill.slot) == (old @refills).map(refill => refill.slot)
+  claim @lots == old @lots and @delivery == old @delivery
+
+  @left[lot] -= 1
+  @refills[at].filled += 1
+  add_item(edit @refills[at].batches, lot)
+}
+
+fn add_item(edit batches: List<Batch>, lot: Size) {
+  if batches.last() is some(last) and last.lot == lot {
+    batches[batches.size - 1].count += 1
+  } else {
+    batches.push(Batch { lot, count: 1 })
+  }
+}

@@ -1,0 +1,73 @@
+import ./samples { cola_lot, cola_slot, day }
+
+// Returns, for each slot in order of name, the days left on each new item from front to back.
+fn loaded(all_slots: [Slot], lots: [Lot]) -> List<List<Int>> {
+  plan = share(all_slots, lots, day(0))
+  plan.refills.map(refill => refill.batches.flat_map(batch => {
+    List.filled(batch.count, time.days_between(day(0), plan.lots[batch.lot].expires))
+  }))
+}
+
+fn counts(all_slots: [Slot], lots: [Lot]) -> List<Int> {
+  loaded(all_slots, lots).map(items => Int(items.size))
+}
+
+test "with plenty of stock, every slot is filled" {
+  all_slots = [cola_slot("Gym", 10, 2, contents: 3), cola_slot("Lab", 8, 0.5)]
+  expect counts(all_slots, [cola_lot(100)]) == [7, 8]
+}
+
+test "a scarce product gives each machine the same days of supply" {
+  all_slots = [cola_slot("Gym", 30, 4, contents: 2), cola_slot("Lab", 30, 1, contents: 1)]
+  expect counts(all_slots, [cola_lot(12)]) == [10, 2]
+  expect counts(all_slots.reversed(), [cola_lot(12)]) == [10, 2]
+}
+
+test "what a full or well stocked machine doesn't take goes to the others" {
+  all_slots = [cola_slot("A", 2, 1), cola_slot("B", 20, 1, contents: 15), cola_slot("C", 20, 1)]
+  expect counts(all_slots, [cola_lot(10)]) == [2, 0, 8]
+}
+
+test "a machine's slots of one product count together" {
+  all_slots = [
+    cola_slot("Gym", 10, 1, contents: 10),
+    cola_slot("Gym", 10, 1, name: "A2"),
+    cola_slot("Lab", 10, 1),
+  ]
+  expect counts(all_slots, [cola_lot(8)]) == [0, 2, 6]
+}
+
+test "within a machine, the slot that would run out first is served first" {
+  all_slots = [cola_slot("Gym", 10, 1, contents: 2), cola_slot("Gym", 10, 2, name: "A2")]
+  expect counts(all_slots, [cola_lot(7)]) == [1, 6]
+}
+
+test "the oldest items go in front, for as long as they'd stay fresh" {
+  lots = [cola_lot(9, 30), cola_lot(9, 3), cola_lot(9, -1)]
+  expect loaded([cola_slot("Gym", 6, 1, contents: 1)], lots) == [[3, 3, 3, 30, 30]]
+}
+
+test "long dates are saved for the machine that needs them" {
+  all_slots = [cola_slot("Gym", 2, 1), cola_slot("Lab", 9, 1, contents: 5)]
+  expect loaded(all_slots, [cola_lot(2, 30), cola_lot(2, 1)]) == [[1, 1], [30, 30]]
+}
+
+test "a tie goes to the faster seller, and then to the earlier name" {
+  expect counts([cola_slot("A", 5, 1), cola_slot("B", 5, 2)], [cola_lot(1)]) == [0, 1]
+  expect counts([cola_slot("M10", 5, 1), cola_slot("M9", 5, 1)], [cola_lot(1)]) == [1, 0]
+}
+
+test "a slot with no sales gets nothing, and its items aren't part of the supply" {
+  all_slots = [
+    cola_slot("Gym", 9, 0, contents: each(0, 8)),
+    cola_slot("Gym", 9, 1, name: "A2"),
+    cola_slot("Lab", 9, 1),
+  ]
+  expect counts(all_slots, [cola_lot(6)]) == [0, 3, 3]
+}
+
+test "no slots, no stock, or only another product's" {
+  expect counts([], [cola_lot(5)]) == []
+  expect counts([cola_slot("Gym", 5, 1)], []) == [0]
+  expect counts([cola_slot("Gym", 5, 1)], [Lot { ..cola_lot(5), product: "Chips" }]) == [0]
+}

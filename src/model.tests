@@ -1,0 +1,161 @@
+// Checks the planner against every possible way to pack a small route. This is written from the
+// spec, in whole numbers of its own, and shares no logic with the planner.
+import random
+import time
+import ./plans { Lot, Plan }
+import ./samples { day }
+import ./sharing
+import ./slots { Count, DailySales, Millionths, Slot }
+
+const machines: List<Text> = ["Gym", "Lab", "Pier"]
+const products: List<Text> = ["Cola", "Chips"]
+
+data Route { slots: List<Slot>, lots: List<Lot> }
+
+// Most slots and lots are of one product and the numbers are small, so that slots compete for
+// stock, supplies tie and items reach the front on their last day.
+fn small_route(edit rng: random.Rng) -> Route {
+  var route = Route { slots: [], lots: [] }
+  for number in 0..2 + rng.below(4) {
+    contents = rng.below(4)
+    route.slots.push(Slot {
+      machine: machines[rng.below(3)],
+      name: "A{number}",
+      product: products[rng.below(6) / 5],
+      capacity: contents + rng.below(4),
+      daily_sales: Millionths.units(rng.below(6) * 500_000),
+      contents,
+    })
+  }
+
+  for _ in 0..1 + rng.below(4) {
+    product = products[rng.below(6) / 5]
+    route.lots.push(Lot { product, expires: day(rng.below(8) - 1), quantity: rng.below(4) })
+  }
+
+  route
+}
+
+fn sales_in_two_days(slot: Slot) -> Int { slot.daily_sales.units / 500_000 }
+
+// Returns how many whole days an item needs to have left, if it's loaded behind `ahead` others.
+fn days_needed(slot: Slot, ahead: Int) -> Int { (2 * ahead).ceil_div(sales_in_two_days(slot)) }
+
+// Says whether the stock can give each slot its count. If it can at all, it can by pairing the
+// longest wait with the longest date, and so on down.
+fn is_possible(all_slots: [Slot], counts: [Int], days_left: [Int]) -> Bool {
+  var waits = List<Int>()
+  for at, slot in all_slots {
+    for added in 0..counts[at] { waits.push(days_needed(slot, slot.contents + added)) }
+  }
+
+  if waits.size > days_left.size { return false }
+  longest = days_left.sorted().reversed()
+  for at, wait in waits.sorted().reversed() {
+    if wait > longest[at] { return false }
+  }
+
+  true
+}
+
+// Returns every list of counts, one for each slot, that room, stock and freshness allow.
+fn possible_counts(all_slots: [Slot], days_left: [Int]) -> List<List<Int>> {
+  var found: List<List<Int>> = [[]]
+  for at, slot in all_slots {
+    var longer = List<List<Int>>()
+    for counts in found {
+      for count in 0..=slot.capacity - slot.contents { longer.push(counts + [count]) }
+    }
+
+    found = longer.filter(counts => is_possible(all_slots[..at + 1], counts, days_left))
+  }
+
+  found
+}
+
+// Adds up one number for each slot into one for each machine.
+fn by_machine(all_slots: [Slot], numbers: [Int]) -> List<Int> {
+  var totals = List.filled(machines.size, 0)
+  for at, slot in all_slots {
+    totals[machines.find(slot.machine) else panic("the route has that machine")] += numbers[at]
+  }
+
+  totals
+}
+
+fn expect_best_sharing(route: Route, plan: Plan, product: Str) {
+  refills = plan.refills.filter(it => it.slot.product == product and it.slot.daily_sales > 0)
+  all_slots = refills.map(refill => refill.slot)
+  counts = refills.map(refill => refill.batches.sum(batch => Int(batch.count)))
+  days_left = route.lots
+    .filter(lot => lot.product == product)
+    .flat_map(lot => List.filled(lot.quantity, time.days_between(day(0), lot.expires)))
+
+  possible = possible_counts(all_slots, days_left)
+  expect possible.has(counts)
+
+  held = by_machine(all_slots, all_slots.map(slot => Int(slot.contents)))
+  sales = by_machine(all_slots, all_slots.map(slot => sales_in_two_days(slot)))
+  given = by_machine(all_slots, counts)
+  for other_counts in possible {
+    // No other way packs more items.
+    expect other_counts.sum() <= counts.sum()
+
+    // If another way gives a machine more, it takes from one that has no more days of supply than
+    // that machine, once the item is gone.
+    other = by_machine(all_slots, other_counts)
+    for gainer in 0..machines.size {
+      if other[gainer] <= given[gainer] { continue }
+      expect [0, 1, 2].any(loser => {
+        other[loser] < given[loser]
+          and (held[loser] + given[loser] - 1) * sales[gainer]
+            <= (held[gainer] + given[gainer]) * sales[loser]
+      })
+    }
+  }
+}
+
+test "no other way to pack is fuller or fairer" (seed: u64) {
+  var rng = random.new(seed)
+  for _ in 0..20 {
+    route = small_route(edit rng)
+    plan = sharing.share(route.slots, route.lots, day(0))
+    for product in products { expect_best_sharing(route, plan, product) }
+  }
+}
+
+// Returns each packed item's slot and date, in loading order.
+fn items(plan: Plan) -> List<(Slot, time.Date)> {
+  plan.refills.flat_map(refill => refill.batches.flat_map(batch => {
+    List.filled(batch.count, (refill.slot, plan.lots[batch.lot].expires))
+  }))
+}
+
+test "the order of the slots and the lots changes nothing" (seed: u64) {
+  var rng = random.new(seed)
+  var route = small_route(edit rng)
+  before = items(sharing.share(route.slots, route.lots, day(0)))
+  rng.shuffle(edit route.slots)
+  rng.shuffle(edit route.lots)
+  expect items(sharing.share(route.slots, route.lots, day(0))) == before
+}
+
+// Plays out the sales half a day at a time, without the planner's formula for a wait.
+test "no packed item has expired by the time that it's at the front" (seed: u64) {
+  var rng = random.new(seed)
+  route = small_route(edit rng)
+  packed = items(sharing.share(route.slots, route.lots, day(0)))
+  for slot in route.slots {
+    var half_days = 0, quarters_sold = 0
+    for added, (_, expires) in packed.filter(item => item.0 == slot) {
+      expect slot.daily_sales > 0
+      while quarters_sold < 4 * (slot.contents + added) {
+        quarters_sold += sales_in_two_days(slot)
+        half_days += 1
+      }
+
+      // The driver may not come until late in the day.
+      expect day((half_days + 1) / 2) <= expires
+    }
+  }
+}

@@ -1,0 +1,116 @@
+// Reads the slots file and the stock file. Both are CSV, with their columns named in the first row.
+import csv
+import time { Date }
+import unicode
+import ./plans { Lot }
+import ./slots { Count, DailySales, Millionths, Slot }
+
+// A mistake in a file, which stops the run: a list made from part of a route wouldn't be fair.
+pub data Mistake { line: Int, message: Text }
+
+// Reads a file with the columns machine, slot, product, capacity, daily_sales and contents.
+pub fn read_slots(text: Str) -> List<Slot> {
+  var found = List<Slot>(), first_lines = Map<(Text, Text), Int>()
+  columns = ["machine", "slot", "product", "capacity", "daily_sales", "contents"]
+  each_row(text, columns, row => {
+    slot = row.slot()
+    first_line = first_lines.get_or_insert((slot.machine, slot.name), row.line)
+    if first_line != row.line {
+      fail row.mistake("slot {slot.name} of {slot.machine} is already on line {first_line}")
+    }
+
+    found.push(slot)
+  })
+
+  found
+}
+
+// Reads a file with the columns product, quantity and expires. Rows that have the same product and
+// date make one lot.
+pub fn read_stock(text: Str) -> List<Lot> {
+  var lots = Map<(Text, Date), Lot>()
+  each_row(text, ["product", "quantity", "expires"], row => {
+    product = row.name("product")
+    expires = row.date("expires")
+    edit lot = lots.get_or_insert((product, expires), Lot { product, expires, quantity: 0 })
+    lot.quantity = Count.of(lot.quantity + row.count("quantity"))
+      else fail row.mistake("the rows of {product} that expire {expires} add up to over a billion")
+  })
+
+  lots.values()
+}
+
+data Row { line: Int, cells: Map<Text, Text> }
+
+// Passes each row's cells in `columns` to `handle`. Other columns and empty rows are ignored.
+fn each_row(text: Str, columns: [Str], handle: fn(Row) fails Mistake) {
+  {
+    var reader = csv.named_reader(text, ',')
+    reader.rename_columns(name => name.trim().lower_ascii())
+    for column in columns {
+      if not reader.names.has(column) {
+        fail Mistake { line: reader.line, message: "there's no column named {column}" }
+      }
+    }
+
+    while reader.next() {
+      if reader.row.all(cell => cell.is_blank()) { continue }
+      cells = Map.of(columns, column => {
+        (copy column, copy unicode.trim(reader.get(column) else panic("the header has it")))
+      })
+
+      handle(Row { line: reader.line, cells })
+    }
+  } catch csv.ParseError(e) {
+    fail Mistake { line: e.line, message: "{e.kind.message()}" }
+  }
+}
+
+fn Row.slot(self) -> Slot {
+  (machine, name, product) = (@name("machine"), @name("slot"), @name("product"))
+  (capacity, contents) = (@count("capacity"), @count("contents"))
+  if contents > capacity {
+    fail @mistake("contents of {contents} exceed capacity of {capacity}")
+  }
+
+  Slot { machine, name, product, capacity, daily_sales: @daily_sales(), contents }
+}
+
+fn Row.name(self, column: Str) -> Text {
+  name = @cell(column)
+  if name.is_empty() { fail @mistake("{column} is blank") }
+
+  // Such a character could hide or forge a line of a packing list.
+  if name.chars.any(c => c.is_unsafe_to_print()) {
+    fail @mistake("{column} has a line break or another control character")
+  }
+
+  name
+}
+
+fn Row.count(self, column: Str) -> Count {
+  if @cell(column).to_int() is some(number) and Count.of(number) is some(count) { return count }
+  fail @mistake("{column} must be a whole number from 0 to 1000000000")
+}
+
+fn Row.date(self, column: Str) -> Date {
+  Date.parse(@cell(column)) else fail @mistake("{column} must be a date such as 2027-03-31")
+}
+
+fn Row.daily_sales(self) -> DailySales {
+  parse_daily_sales(@cell("daily_sales"))
+    else fail @mistake("daily_sales must be a number from 0 to 1000000, such as 2.5")
+}
+
+// A spreadsheet's average can have any number of places. Those after the sixth are dropped, which
+// can only lengthen a wait, and so never lets a stale item through.
+fn parse_daily_sales(text: Str) -> DailySales? {
+  (whole, after_point) = text.cut('.')
+  places = after_point else ""
+  if not (whole + places).bytes.all(byte => byte.is_digit()) { return none }
+  DailySales.of(try Millionths.read("{whole}.{places.first_bytes(6)}"))
+}
+
+fn Row.cell(self, column: Str) -> Str { @cells.get(column) else panic("`each_row` was given it") }
+
+fn Row.mistake(self, take message: Text) -> Mistake { Mistake { line: @line, message } }

@@ -1,0 +1,90 @@
+import ./samples { cola_lot, cola_slot }
+
+const slots_header = "machine,slot,product,capacity,daily_sales,contents\n"
+const stock_header = "product,quantity,expires\n"
+
+fn slots_mistake(rows: Str) -> Text {
+  _ = read_slots(slots_header + rows) catch e { return "{e.line}: {e.message}" }
+  "no mistake"
+}
+
+fn stock_mistake(rows: Str) -> Text {
+  _ = read_stock(stock_header + rows) catch e { return "{e.line}: {e.message}" }
+  "no mistake"
+}
+
+test "each column goes to its own field" {
+  expect read_slots(slots_header + "Gym,A1,Cola,10,2.5,3") == [cola_slot("Gym", 10, 2.5, 3)]
+  expect read_stock(stock_header + "Cola,12,2027-01-09") == [cola_lot(12, 3)]
+  expect read_slots(slots_header).is_empty() and read_stock(stock_header).is_empty()
+}
+
+test "a spreadsheet's export is read" {
+  text = "\u{feff}Contents, Daily_Sales,Capacity,Product,Slot,Machine,Price\r\n"
+    + "3, 0.428571428571429 ,10,Cola\u{a0},A1,\"Gym, upstairs\",1.50\r\n,,,,,,\r\n\r\n"
+  expect read_slots(text) == [cola_slot("Gym, upstairs", 10, 0.428571, 3)]
+}
+
+test "rows of one product and date are added up" {
+  rows = "Cola,2,2027-01-09\nCola,5,2027-01-10\nChips,1,2027-01-09\nCola,4,2027-01-09"
+  expect read_stock(stock_header + rows)
+    == [cola_lot(6, 3), cola_lot(5, 4), Lot { ..cola_lot(1, 3), product: "Chips" }]
+  expect stock_mistake("Cola,1000000000,2027-01-09\nCola,1,2027-01-09")
+    == "3: the rows of Cola that expire 2027-01-09 add up to over a billion"
+}
+
+test "daily sales are rounded down" {
+  expect parse_daily_sales("0.9999999") == 0.999999
+  expect parse_daily_sales(each("2", "2.", "02.0")) == 2
+  expect parse_daily_sales(".5") == 0.5
+}
+
+test "a number that's malformed or out of range is refused" {
+  sales = each("", ".", "-1", "-0.0000001", "1.0000000x", "1.0000000e3", "NaN", "1000001", "1.2.3")
+  expect slots_mistake("Gym,A1,Cola,10,{sales},3")
+    == "2: daily_sales must be a number from 0 to 1000000, such as 2.5"
+}
+
+test "a count that's malformed or out of range is refused" {
+  count = each("", "-1", "1.5", "ten", "1000000001", "99999999999999999999")
+  rule = "must be a whole number from 0 to 1000000000"
+  expect slots_mistake("Gym,A1,Cola,{count},1,0") == "2: capacity {rule}"
+  expect slots_mistake("Gym,A1,Cola,10,1,{count}") == "2: contents {rule}"
+  expect stock_mistake("Cola,{count},2027-01-09") == "2: quantity {rule}"
+}
+
+test "a date that's missing or unclear is refused" {
+  date = each("", "2027-02-30", "1/9/2027", "27-01-09", "2027-01-091")
+  expect stock_mistake("Cola,1,{date}") == "2: expires must be a date such as 2027-03-31"
+}
+
+test "a slot that's overfull, unnamed or listed twice is refused" {
+  expect slots_mistake("Gym,A1,Cola,10,1,11") == "2: contents of 11 exceed capacity of 10"
+  expect slots_mistake("Gym, ,Cola,10,1,0") == "2: slot is blank"
+  expect slots_mistake("\"Gym\nB\",A1,Cola,10,1,0")
+    == "2: machine has a line break or another control character"
+  expect slots_mistake("Gym,A1,Cola,9,1,0\nLab,A1,Cola,9,1,0\n\nGym,A1,Chips,9,1,0")
+    == "5: slot A1 of Gym is already on line 2"
+}
+
+test "a file that's empty, of the other kind or not CSV is refused" {
+  expect read_slots(each("", stock_header)) fails Mistake {
+    line: 1,
+    message: "there's no column named machine",
+  }
+
+  expect stock_mistake("Cola,1,2027-01-09\n\"Cola,1") == "3: a quote isn't closed"
+  expect stock_mistake("Cola,1,200,2027-01-09").starts_with("2: ")
+}
+
+test "a damaged file is read or refused, with no panic" (position: u16, new_char: Char?) {
+  var chars = "{slots_header}\"Gym, 2\",A1,Cola,10,2.5,3\nLab,A1,Cola,8,.5,0\n".char_list()
+  at = Int(position) % chars.size
+  if new_char is some(c) { chars[at] = c } else { chars.truncate(at) }
+  found = read_slots(chars.map(c => "{c}").join("")) catch e {
+    expect 1 <= e.line <= 4
+    return
+  }
+
+  expect found.size <= 2
+}

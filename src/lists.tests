@@ -1,0 +1,52 @@
+import ./plans { Lot }
+import ./samples { cola_lot, cola_slot, day }
+import ./sharing
+
+fn lists_for(all_slots: [Slot], lots: [Lot]) -> Text {
+  packing_lists(sharing.share(all_slots, lots, day(0)))
+}
+
+test "a list goes slot by slot, and from front to back" {
+  all_slots = [
+    cola_slot("Lab", 1, 1),
+    cola_slot("Gym", 12, 4, name: "A10"),
+    cola_slot("Gym", 5, 1, contents: 1, name: "A2"),
+  ]
+  expect lists_for(all_slots, [cola_lot(99, 30), cola_lot(99, 2)]) == """
+    == Gym: 16 items for 2027-01-06 ==
+    Slot  Product  Count  Expires
+    A2    Cola         2  2027-01-08
+    A2    Cola         2  2027-02-05
+    A10   Cola         9  2027-01-08
+    A10   Cola         3  2027-02-05
+
+    == Lab: 1 item for 2027-01-06 ==
+    Slot  Product  Count  Expires
+    A1    Cola         1  2027-01-08
+
+    """
+}
+
+test "a machine that gets nothing still has a list, which says why" {
+  all_slots = [
+    cola_slot("Gym", 10, 0),
+    cola_slot("Gym", 10, 1, contents: 5, name: "A2"),
+    Slot { ..cola_slot("Gym", 8, 1, name: "A3"), product: "Milk" },
+    Slot { ..cola_slot("Gym", 8, 1, name: "A4"), product: "cola" },
+    cola_slot("Lab", 5, 1, contents: 5),
+  ]
+  lots = [cola_lot(9, 4), cola_lot(0, 30), Lot { ..cola_lot(9, -1), product: "Milk" }]
+  expect lists_for(all_slots, lots) == """
+    == Gym: 0 items for 2027-01-06 ==
+    Not full after loading:
+      A1  Cola  0 of 10  no sales
+      A2  Cola  5 of 10  what's left would expire first
+      A3  Milk   0 of 8  out of stock
+      A4  cola   0 of 8  not in the stock file
+
+    == Lab: 0 items for 2027-01-06 ==
+
+    """
+}
+
+test "no machines make no lists" { expect lists_for([], [cola_lot(5)]) == "" }

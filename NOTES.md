@@ -19,3 +19,17 @@
 5. No slot that sells is left short while the warehouse could fill it, even by swapping dates
    between slots.
 6. The order of the rows in the files changes nothing.
+
+## Other rules
+- A tie in days of supply goes to the faster seller, and then to the earlier name.
+- Machines and slots are listed by name as people count, with A2 before A10, and not in file order.
+- An item that expires on the delivery day can only go at the front of an empty slot. Stock that
+  has already expired is passed over, and counts as out of stock.
+- The items in a slot with no sales aren't part of its machine's days of supply.
+- Daily sales are rounded down to six places.
+- Names lose the spaces around them, and are then compared exactly. One that's blank or has a
+  control character is refused.
+- Stock rows with the same product and date are added up, and refused if they pass a billion.
+- The first mistake in a file, such as contents above capacity, stops the run before any list is
+  printed, and is reported with its line. Empty rows are skipped.
+- Every machine has a list, even if it gets nothing. The stock file is never changed.

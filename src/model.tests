@@ -12,9 +12,30 @@ const products: List<Text> = ["Cola", "Chips"]
 
 data Route { slots: List<Slot>, lots: List<Lot> }
 
+// How finely a route's daily sales are given. Round ones make supplies tie and items reach the
+// front on their last day, and the others just miss that.
+type Precision = halves | tenths | near_halves | six_places | tiny
+
+fn sales_in_millionths(edit rng: random.Rng, precision: Precision) -> Int {
+  match precision {
+    :halves => rng.below(6) * 500_000
+    :tenths => rng.below(13) * 100_000
+    :near_halves => (1 + rng.below(3)) * 500_000 + rng.below(3) - 1
+    :six_places => rng.below(3_000_000)
+    :tiny => rng.below(6)
+  }
+}
+
+// Slower sales need longer dates, or almost nothing could be packed.
+table days_apart(precision: Precision) -> Int {
+  :halves or :near_halves or :six_places => 1
+  :tenths                                => 5
+  :tiny                                  => 250_000
+}
+
 // Most slots and lots are of one product and the numbers are small, so that slots compete for
-// stock, supplies tie and items reach the front on their last day.
-fn small_route(edit rng: random.Rng) -> Route {
+// stock.
+fn small_route(edit rng: random.Rng, precision: Precision) -> Route {
   var route = Route { slots: [], lots: [] }
   for number in 0..2 + rng.below(4) {
     contents = rng.below(4)
@@ -23,23 +44,24 @@ fn small_route(edit rng: random.Rng) -> Route {
       name: "A{number}",
       product: products[rng.below(6) / 5],
       capacity: contents + rng.below(4),
-      daily_sales: Millionths.units(rng.below(6) * 500_000),
+      daily_sales: Millionths.units(sales_in_millionths(edit rng, precision)),
       contents,
     })
   }
 
   for _ in 0..1 + rng.below(4) {
     product = products[rng.below(6) / 5]
-    route.lots.push(Lot { product, expires: day(rng.below(8) - 1), quantity: rng.below(4) })
+    days_left = (rng.below(8) - 1) * days_apart(precision)
+    route.lots.push(Lot { product, expires: day(days_left), quantity: rng.below(4) })
   }
 
   route
 }
 
-fn sales_in_two_days(slot: Slot) -> Int { slot.daily_sales.units / 500_000 }
-
 // Returns how many whole days an item needs to have left, if it's loaded behind `ahead` others.
-fn days_needed(slot: Slot, ahead: Int) -> Int { (2 * ahead).ceil_div(sales_in_two_days(slot)) }
+fn days_needed(slot: Slot, ahead: Int) -> Int {
+  (ahead * 1_000_000).ceil_div(slot.daily_sales.units)
+}
 
 // Says whether the stock can give each slot its count. If it can at all, it can by pairing the
 // longest wait with the longest date, and so on down.
@@ -95,7 +117,7 @@ fn expect_best_sharing(route: Route, plan: Plan, product: Str) {
   expect possible.has(counts)
 
   held = by_machine(all_slots, all_slots.map(slot => Int(slot.contents)))
-  sales = by_machine(all_slots, all_slots.map(slot => sales_in_two_days(slot)))
+  sales = by_machine(all_slots, all_slots.map(slot => Int(slot.daily_sales.units)))
   given = by_machine(all_slots, counts)
   for other_counts in possible {
     // No other way packs more items.
@@ -117,10 +139,12 @@ fn expect_best_sharing(route: Route, plan: Plan, product: Str) {
 
 test "no other way to pack is fuller or fairer" (seed: u64) {
   var rng = random.new(seed)
-  for _ in 0..20 {
-    route = small_route(edit rng)
-    plan = sharing.share(route.slots, route.lots, day(0))
-    for product in products { expect_best_sharing(route, plan, product) }
+  for precision in Precision.all {
+    for _ in 0..20 {
+      route = small_route(edit rng, precision)
+      plan = sharing.share(route.slots, route.lots, day(0))
+      for product in products { expect_best_sharing(route, plan, product) }
+    }
   }
 }
 
@@ -133,25 +157,27 @@ fn items(plan: Plan) -> List<(Slot, time.Date)> {
 
 test "the order of the slots and the lots changes nothing" (seed: u64) {
   var rng = random.new(seed)
-  var route = small_route(edit rng)
+  var route = small_route(edit rng, each(Precision.all))
   before = items(sharing.share(route.slots, route.lots, day(0)))
   rng.shuffle(edit route.slots)
   rng.shuffle(edit route.lots)
   expect items(sharing.share(route.slots, route.lots, day(0))) == before
 }
 
-// Plays out the sales half a day at a time, without the planner's formula for a wait.
+// Plays out the sales in steps of half the days between two dates, without the planner's formula
+// for a wait.
 test "no packed item has expired by the time that it's at the front" (seed: u64) {
   var rng = random.new(seed)
-  route = small_route(edit rng)
+  precision = each(Precision.all)
+  route = small_route(edit rng, precision)
   packed = items(sharing.share(route.slots, route.lots, day(0)))
   for slot in route.slots {
-    var half_days = 0, quarters_sold = 0
+    var half_days = 0, half_millionths_sold = 0
     for added, (_, expires) in packed.filter(item => item.0 == slot) {
       expect slot.daily_sales > 0
-      while quarters_sold < 4 * (slot.contents + added) {
-        quarters_sold += sales_in_two_days(slot)
-        half_days += 1
+      while half_millionths_sold < 2_000_000 * (slot.contents + added) {
+        half_millionths_sold += slot.daily_sales.units * days_apart(precision)
+        half_days += days_apart(precision)
       }
 
       // The driver may not come until late in the day.

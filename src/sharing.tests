@@ -23,6 +23,14 @@ test "a scarce product gives each machine the same days of supply" {
   expect counts(all_slots.reversed(), [cola_lot(12)]) == [10, 2]
 }
 
+test "slow sellers are told apart, down to a millionth a day" {
+  expect counts([cola_slot("Gym", 30, 0.1), cola_slot("Lab", 30, 0.4)], [cola_lot(10)]) == [2, 8]
+  expect counts([cola_slot("Gym", 30, 1), cola_slot("Lab", 30, 1.000001)], [cola_lot(5)]) == [2, 3]
+
+  one_machine = [cola_slot("Gym", 30, 0.1), cola_slot("Gym", 30, 0.4, name: "A2")]
+  expect counts(one_machine, [cola_lot(10)]) == [2, 8]
+}
+
 test "what a full or well stocked machine doesn't take goes to the others" {
   all_slots = [cola_slot("A", 2, 1), cola_slot("B", 20, 1, contents: 15), cola_slot("C", 20, 1)]
   expect counts(all_slots, [cola_lot(10)]) == [2, 0, 8]

@@ -49,4 +49,26 @@ test "a machine that gets nothing still has a list, which says why" {
     """
 }
 
+test "machines whose names differ only by capitals or zeros each get one list" {
+  (first, second) = each(("Gym", "gym"), ("M02", "M2"))
+  all_slots = [
+    cola_slot(second, 1, 1, name: "a1"),
+    cola_slot(first, 1, 1, name: "A2"),
+    cola_slot(second, 1, 1),
+    cola_slot(first, 1, 1),
+  ]
+  expect lists_for(each(all_slots, all_slots.reversed()), [cola_lot(4, 2)]) == """
+    == {first}: 2 items for 2027-01-06 ==
+    Slot  Product  Count  Expires
+    A1    Cola         1  2027-01-08
+    A2    Cola         1  2027-01-08
+
+    == {second}: 2 items for 2027-01-06 ==
+    Slot  Product  Count  Expires
+    A1    Cola         1  2027-01-08
+    a1    Cola         1  2027-01-08
+
+    """
+}
+
 test "no machines make no lists" { expect lists_for([], [cola_lot(5)]) == "" }

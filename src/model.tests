@@ -7,7 +7,9 @@ import ./samples { day }
 import ./sharing
 import ./slots { Count, DailySales, Millionths, Slot }
 
-const machines: List<Text> = ["Gym", "Lab", "Pier"]
+// Names that differ only by capitals or zeros are the likeliest to be mixed up.
+const machines: List<Text> = ["M2", "m2", "M02"]
+const slot_names: List<Text> = ["A1", "a1", "A01", "A2", "A10"]
 const products: List<Text> = ["Cola", "Chips"]
 
 data Route { slots: List<Slot>, lots: List<Lot> }
@@ -41,7 +43,7 @@ fn small_route(edit rng: random.Rng, precision: Precision) -> Route {
     contents = rng.below(4)
     route.slots.push(Slot {
       machine: machines[rng.below(3)],
-      name: "A{number}",
+      name: slot_names[number],
       product: products[rng.below(6) / 5],
       capacity: contents + rng.below(4),
       daily_sales: Millionths.units(sales_in_millionths(edit rng, precision)),

@@ -1,4 +1,5 @@
 // Writes a plan as one packing list for each machine.
+import time
 import unicode
 import ./plans { Plan, Refill }
 import ./slots { Slot }
@@ -54,11 +55,32 @@ fn shortage(slot: Slot, shortages: Map<Text, Shortage>) -> Shortage {
 // Returns, for each product in the stock file, why a slot that sells it would be left short. The
 // sharing only leaves stock behind if it's too old for every such slot.
 fn shortages_by_product(plan: Plan) -> Map<Text, Shortage> {
+  claim every product: Text {
+    result.get(product) == stock_shortage(plan, product, plan.lots.size)
+  }
+
   var shortages = Map<Text, Shortage>()
   for at, lot in plan.lots {
+    invariant every product: Text { shortages.get(product) == stock_shortage(plan, product, at) }
+
     edit product_shortage = shortages.get_or_insert(lot.product, :out_of_stock)
     if plan.left[at] > 0 and lot.expires >= plan.delivery { product_shortage = :too_old }
   }
 
   shortages
+}
+
+// What the first `size` lots say about a product. It's only out of stock if the warehouse has none
+// left that's good on the day of the delivery.
+spec fn stock_shortage(plan: Plan, product: Str, size: Int) -> Shortage? {
+  require 0 <= size <= plan.lots.size
+
+  if every lot in 0..size { plan.lots[lot].product != product } { return none }
+  is_used_up = every lot in 0..size {
+    if plan.lots[lot].product == product {
+      plan.left[lot] == 0 or time.days_between(plan.delivery, plan.lots[lot].expires) < 0
+    }
+  }
+
+  if is_used_up { :out_of_stock } else { :too_old }
 }

@@ -49,6 +49,17 @@ test "a machine that gets nothing still has a list, which says why" {
     """
 }
 
+test "leftover stock counts through the day that it expires" {
+  (days_left, reason) = each((-1, "out of stock"), (0, "what's left would expire first"))
+  lots = [cola_lot(9, days_left), cola_lot(0, 30)]
+  expect lists_for([cola_slot("Gym", 9, 1, contents: 1)], each(lots, lots.reversed())) == """
+    == Gym: 0 items for 2027-01-06 ==
+    Not full after loading:
+      A1  Cola  1 of 9  {reason}
+
+    """
+}
+
 test "machines whose names differ only by capitals or zeros each get one list" {
   (first, second) = each(("Gym", "gym"), ("M02", "M2"))
   all_slots = [

@@ -11,9 +11,13 @@ pub Part is Ordered
 // different keys, so a sorted list never depends on the order that it came in.
 pub fn sort_key(name: Str) -> (List<Part>, Text) {
   claim terminates
+  claim never panics
+  claim result.1 == name
 
   var parts = List<Part>(), at = 0
   while at < name.size {
+    invariant parts.size <= at
+
     words_end = if name.bytes[at..].find_in(digits) is some(offset) {
       at + offset
     } else {

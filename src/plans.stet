@@ -28,6 +28,18 @@ pub type Plan {
   claim @left.size == @lots.size and every lot in 0..@lots.size {
     @refills.sum(refill => taken(refill.batches, lot)) + @left[lot] == @lots[lot].quantity
   }
+  // Each machine's slots are together.
+  claim are_together(@refills.map(refill => refill.slot))
+
+pub spec fn are_together(all_slots: [Slot]) -> Bool {
+  every last in 0..all_slots.size {
+    every first in 0..last {
+      if all_slots[first].machine == all_slots[last].machine {
+        every at in first..last { all_slots[at].machine == all_slots[last].machine }
+      }
+    }
+  }
+}
 
 spec fn held_after(slot: Slot, batches: [Batch]) -> Int {
   slot.contents + batches.sum(batch => batch.count)
@@ -57,6 +69,7 @@ spec fn sells_in_time(slot: Slot, items: Int, days: Int) -> Bool {
 
 // Returns a plan in which nothing is packed yet.
 pub fn Plan.new(all_slots: [Slot], take lots: List<Lot>, delivery: Date) -> Plan {
+  proved require are_together(all_slots)
   claim result.refills.map(refill => refill.slot) == all_slots
   claim result.lots == old lots and result.delivery == delivery
 

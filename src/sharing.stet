@@ -4,7 +4,7 @@
 // Each item is the oldest that would stay fresh, which saves the longer dates for the slots that
 // need them. So when a machine can't be served, no swap of earlier items would have served it.
 import time { Date }
-import ./names
+import ./order
 import ./plans { Lot, Plan, Refill }
 import ./slots { Slot }
 
@@ -34,12 +34,27 @@ pub fn share(all_slots: [Slot], lots: [Lot], delivery: Date) -> Plan {
   claim is_permutation(result.refills.map(refill => refill.slot), all_slots)
   claim is_permutation(result.lots, lots)
 
-  var plan = Plan.new(
-    all_slots.sorted_by(slot => (names.sort_key(slot.machine), names.sort_key(slot.name))),
-    lots.sorted_by(lot => lot.expires),
-    delivery,
-  )
+  share_in_order(order.by_name(all_slots), order.oldest_first(lots), delivery)
+}
 
+// The order of the rows changes nothing. `read_slots` refuses a slot that's listed twice.
+pub proof fn order_is_ignored(a: [Slot], a_lots: [Lot], b: [Slot], b_lots: [Lot], delivery: Date) {
+  require is_permutation(a, b) and is_permutation(a_lots, b_lots)
+  require b.all_distinct(slot => (slot.machine, slot.name))
+  claim if share(a, a_lots, delivery) returns plan and share(b, b_lots, delivery) returns other {
+    plan == other
+  }
+
+  order.slots_have_one_order(a, b)
+  order.lots_have_one_order(a_lots, b_lots)
+}
+
+fn share_in_order(all_slots: [Slot], take lots: List<Lot>, delivery: Date) -> Plan {
+  proved require plans.are_together(all_slots)
+  claim result.refills.map(refill => refill.slot) == all_slots
+  claim result.lots == old lots and result.delivery == delivery
+
+  var plan = Plan.new(all_slots, lots, delivery)
   selling = indexes(plan.refills.size).filter(at => plan.refills[at].slot.sells())
   slots_by_product = selling.group_by(at => copy plan.refills[at].slot.product)
   lots_by_product = indexes(plan.lots.size).group_by(lot => copy plan.lots[lot].product)

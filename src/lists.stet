@@ -1,7 +1,7 @@
 // Writes a plan as one packing list for each machine.
 import time
 import unicode
-import ./plans { Plan, Refill }
+import ./plans { Batch, Plan, Refill }
 import ./slots { Slot }
 
 // Why a slot isn't full after its refill.
@@ -12,28 +12,91 @@ table Shortage | reason: Str {
   too_old      | "what's left would expire first"
 }
 
-// Takes a plan whose refills are in order of machine and slot.
 pub fn packing_lists(plan: Plan) -> Text {
+  // The output is each machine's list, and nothing else.
+  claim result
+    == by_machine(plan)
+      .map(refills => {
+        items_to_load(plan, refills) + slots_left_short(refills, shortages_by_product(plan))
+      })
+      .join("\n")
+
   shortages = shortages_by_product(plan)
-  plan.refills
-    .chunks_by(refill => refill.slot.machine[..])
+  by_machine(plan)
     .map(refills => items_to_load(plan, refills) + slots_left_short(refills, shortages))
     .join("\n")
 }
 
+fn by_machine(plan: Plan) -> List<[Refill]> {
+  // Each slot is on one list, in the plan's order.
+  claim result.flat_map(refills => refills) == plan.refills
+
+  // A list is for one machine, and no machine has two.
+  claim every refills in result {
+    refills.size > 0 and every refill in refills { refill.slot.machine == refills[0].slot.machine }
+  }
+
+  claim result.all_distinct(refills => refills[0].slot.machine)
+
+  proof one_run_for_each_machine(plan.refills)
+  plan.refills.chunks_by(machine_of)
+}
+
+fn machine_of(refill: Refill) -> Str { refill.slot.machine }
+
+proof fn one_run_for_each_machine(refills: [Refill]) {
+  require plans.are_together(refills.map(refill => refill.slot))
+  decreases refills.size
+
+  spec runs = refills.chunks_by(machine_of)
+  claim every run in runs {
+    any refill in refills { refill.slot.machine == run[0].slot.machine }
+  }
+
+  claim runs.all_distinct(run => run[0].slot.machine)
+
+  if refills.size > 0 {
+    rest = refills[runs[0].size..]
+    prove every refill in rest { refill.slot.machine != refills[0].slot.machine }
+    one_run_for_each_machine(rest)
+  }
+}
+
 fn items_to_load(plan: Plan, refills: [Refill]) -> Text {
-  var rows: List<List<Text>> = [["Slot", "Product", "Count", "Expires"]], total = 0
+  // The title has the machine and the sum of the counts, and the table has every row.
+  spec packed = refills.sum(refill => refill.batches.sum(batch => batch.count))
+  spec machine = refills[0].slot.machine
+  spec heading = "== {machine}: {packed.with_noun("item", "items")} for {plan.delivery} ==\n"
+  spec lines = unicode.format_table(item_rows(plan, refills), [:left, :left, :right])
+  claim result == if packed == 0 { heading } else { heading + lines }
+
+  total = refills.sum(refill => refill.batches.sum(batch => Int(batch.count)))
+  title =
+    "== {refills[0].slot.machine}: {total.with_noun("item", "items")} for {plan.delivery} ==\n"
+  if total == 0 { return title }
+  title + unicode.format_table(item_rows(plan, refills), [:left, :left, :right])
+}
+
+fn item_rows(plan: Plan, refills: [Refill]) -> List<List<Text>> {
+  // Below the heading is a row for each batch, slot by slot and from front to back.
+  claim result.size > 0
+    and result[1..]
+      == refills.flat_map(refill => refill.batches.map(batch => row_for(plan, refill.slot, batch)))
+
+  var rows: List<List<Text>> = [["Slot", "Product", "Count", "Expires"]]
   for refill in refills {
     for batch in refill.batches {
       lot = plan.lots[batch.lot]
       rows.push([refill.slot.name, lot.product, "{batch.count}", "{lot.expires}"])
-      total += batch.count
     }
   }
 
-  title =
-    "== {refills[0].slot.machine}: {total.with_noun("item", "items")} for {plan.delivery} ==\n"
-  if total == 0 { title } else { title + unicode.format_table(rows, [:left, :left, :right]) }
+  rows
+}
+
+spec fn row_for(plan: Plan, slot: Slot, batch: Batch) -> List<Text> {
+  lot = plan.lots.get(batch.lot) else return []
+  [slot.name, lot.product, "{batch.count}", "{lot.expires}"]
 }
 
 fn slots_left_short(refills: [Refill], shortages: Map<Text, Shortage>) -> Text {

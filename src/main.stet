@@ -35,12 +35,30 @@ fn today() -> Date {
 }
 
 fn run(options: Options) -> Text {
+  // The lists are those of the plan for what was read, on the day that was asked for.
+  claim if succeeds {
+    last inputs.read_slots returned all_slots
+      and last inputs.read_stock returned lots
+      and last sharing.share(planned_slots, planned_lots, delivery) returned plan
+      and planned_slots == all_slots
+      and planned_lots == lots
+      and (options.date is none or options.date == delivery)
+      and result == lists.packing_lists(plan)
+  }
+
   all_slots = read_file(options.slots, inputs.read_slots)
   lots = read_file(options.stock, inputs.read_stock)
   lists.packing_lists(sharing.share(all_slots, lots, options.date else today()))
 }
 
 fn main() -> u8 {
+  // It prints the lists once, as they were made.
+  claim before io.write_stdout(printed) { last run returned text and printed == text }
+  claim io.write_stdout.calls.size <= 1
+  claim if result == 0 {
+    after run(_) returned _ { io.write_stdout returned _ }
+  }
+
   options = cli.read<Options>("totes") catch e { return cli.report(e) }
   text = run(options) catch e {
     return io.report(2, "totes: {system.unquoted_line(e.message)}")

@@ -41,7 +41,7 @@ pub spec fn are_together(all_slots: [Slot]) -> Bool {
   }
 }
 
-spec fn held_after(slot: Slot, batches: [Batch]) -> Int {
+pub spec fn held_after(slot: Slot, batches: [Batch]) -> Int {
   slot.contents + batches.sum(batch => batch.count)
 }
 
@@ -63,7 +63,7 @@ spec fn is_sound(slot: Slot, batches: [Batch], lots: [Lot], delivery: Date) -> B
   }
 }
 
-spec fn sells_in_time(slot: Slot, items: Int, days: Int) -> Bool {
+pub spec fn sells_in_time(slot: Slot, items: Int, days: Int) -> Bool {
   days >= 0 and items * 1_000_000 <= slot.daily_sales.units * days
 }
 
@@ -72,6 +72,7 @@ pub fn Plan.new(all_slots: [Slot], take lots: List<Lot>, delivery: Date) -> Plan
   proved require are_together(all_slots)
   claim result.refills.map(refill => refill.slot) == all_slots
   claim result.lots == old lots and result.delivery == delivery
+  claim every refill in result.refills { refill.batches.size == 0 }
 
   refills = all_slots.map(slot => Refill { slot, batches: [], filled: slot.contents })
   left = lots.map(lot => lot.quantity)
@@ -95,10 +96,40 @@ pub fn Plan.pack(edit self, at: Size, lot: Size) {
   claim @refills[at].filled == (old @refills)[at].filled + 1
   claim @refills.map(refill => refill.slot) == (old @refills).map(refill => refill.slot)
   claim @lots == old @lots and @delivery == old @delivery
+  claim adds_one(old self, self, at, lot)
 
   @left[lot] -= 1
   @refills[at].filled += 1
   add_item(edit @refills[at].batches, lot)
+}
+
+// Says whether two plans are for the same slots, stock and day.
+pub spec fn is_same_route(a: Plan, b: Plan) -> Bool {
+  a.delivery == b.delivery
+    and a.lots == b.lots
+    and a.refills.size == b.refills.size
+    and every at in 0..a.refills.size { a.refills[at].slot == b.refills[at].slot }
+}
+
+// Says whether `after` is `before` with one more item of `lot` at the back of the slot `at`.
+pub spec fn adds_one(before: Plan, after: Plan, at: Int, lot: Int) -> Bool {
+  if not (is_same_route(before, after) and 0 <= at < before.refills.size) { return false }
+  (was, now) = (before.refills[at], after.refills[at])
+  now.filled == was.filled + 1
+    and (every other in 0..before.refills.size {
+      other == at or after.refills[other] == before.refills[other]
+    })
+    and (every other in 0..before.lots.size {
+      after.left[other] == before.left[other] - if other == lot { 1 } else { 0 }
+    })
+    and every index, batch in now.batches {
+      ahead = held_after(now.slot, now.batches[..index])
+      if index < was.batches.size {
+        batch.lot == was.batches[index].lot and ahead == held_after(was.slot, was.batches[..index])
+      } else {
+        batch.lot == lot and ahead == was.filled
+      }
+    }
 }
 
 fn add_item(edit batches: List<Batch>, lot: Size) {

@@ -11,11 +11,16 @@ import ./order
 import ./plans { Lot, Plan, Refill }
 import ./slots { Slot }
 
+// These limits keep the product of the two in an i128. Each is enough for over 250 million of the
+// largest slots in one machine.
+type Items = i128 where 0 <= it <= 1 << 58
+type Sales = i128 where 0 < it <= 1 << 68
+
 // The items in a machine or in one slot, and how fast they sell. Days of supply are the one divided
 // by the other, which is kept as a fraction so that equal supplies compare as equal.
 data Supply {
-  items: i128,
-  daily_millionths: i128,
+  items: Items,
+  daily_millionths: Sales,
   at: Size,  // The index in `Plan.refills` of the slot, or of a machine's first slot.
 }
 
@@ -36,7 +41,8 @@ pub fn share(all_slots: [Slot], lots: [Lot], delivery: Date) -> Plan {
   claim result.delivery == delivery
   claim is_permutation(result.refills.map(refill => refill.slot), all_slots)
   claim is_permutation(result.lots, lots)
-  claim fairness.skips_idle_slots(result) and fairness.uses_oldest_first(result)
+  claim fairness.skips_idle_slots(result) and fairness.is_even_within_machines(result)
+  claim fairness.leaves_nothing_usable(result) and fairness.uses_oldest_first(result)
 
   share_in_order(order.by_name(all_slots), order.oldest_first(lots), delivery)
 }
@@ -55,15 +61,21 @@ pub proof fn order_is_ignored(a: [Slot], a_lots: [Lot], b: [Slot], b_lots: [Lot]
 
 fn share_in_order(all_slots: [Slot], take lots: List<Lot>, delivery: Date) -> Plan {
   proved require plans.are_together(all_slots) and lots.sorted((a, b) => a.expires < b.expires)
-  claim keeps_rules(result)
+  claim keeps_rules(result) and fairness.leaves_nothing_usable(result)
   claim result.refills.map(refill => refill.slot) == all_slots
   claim result.lots == old lots and result.delivery == delivery
 
   var plan = Plan.new(all_slots, lots, delivery)
   spec start = plan
   stock = lots_by_product(plan)
-  for product, product_slots in slots_by_product(plan) {
+  sellers = slots_by_product(plan)
+  for product, product_slots in sellers {
     invariant plans.is_same_route(start, plan) and keeps_rules(plan)
+    invariant every at in 0..start.refills.size {
+      fairness.is_done(plan, at)
+        or sells(start, at, start.refills[at].slot.product)
+          and _rest.has(start.refills[at].slot.product)
+    }
 
     product_lots = stock.get(product) else continue
     prove are_slots_of(start, product, product_slots)
@@ -77,6 +89,9 @@ fn share_in_order(all_slots: [Slot], take lots: List<Lot>, delivery: Date) -> Pl
 // Leaves out the slots with no sales.
 fn slots_by_product(plan: Plan) -> Map<Text, List<Size>> {
   claim every product, list in result { are_slots_of(plan, product, list) }
+  claim every refill in plan.refills {
+    if refill.slot.sells() { result.has(refill.slot.product) }
+  }
 
   var groups = Map<Text, List<Size>>()
   for at, refill in plan.refills {
@@ -98,6 +113,7 @@ fn slots_by_product(plan: Plan) -> Map<Text, List<Size>> {
 fn lots_by_product(plan: Plan) -> Map<Text, List<Size>> {
   proved require plan.lots.sorted((a, b) => a.expires < b.expires)
   claim every product, list in result { are_lots_of(plan, product, list) }
+  claim every lot in plan.lots { result.has(lot.product) }
 
   var groups = Map<Text, List<Size>>()
   for at, lot in plan.lots {
@@ -125,42 +141,114 @@ fn share_product(
   proved require are_slots_of(plan, product, product_slots)
   proved require are_lots_of(plan, product, product_lots)
   proved require keeps_rules(plan)
-  claim plans.is_same_route(old plan, plan) and keeps_rules(plan)
+  claim plans.is_same_route(old plan, plan) and keeps_rules(plan) and stays_done(old plan, plan)
+  claim every at in 0..plan.refills.size {
+    if sells(plan, at, product) { fairness.is_done(plan, at) }
+  }
 
-  var waiting = Heap.of(machines_for(plan, product, product_slots), is_served_first)
-  while waiting.pop(is_served_first) is some(next) {
-    invariant plans.is_same_route(old plan, plan) and keeps_rules(plan)
-    invariant every machine in waiting.items() { is_for(plan, machine, product) }
+  machines = machines_for(plan, product, product_slots)
+  spec unordered = machines
+  var waiting = Heap.of(machines, is_served_first)
+  proof queue_is_reordered(plan, unordered, waiting.items(), product)
+  loop {
+    invariant plans.is_same_route(old plan, plan)
+      and keeps_rules(plan)
+      and stays_done(old plan, plan)
+    invariant is_queue(plan, waiting.items(), product)
 
-    var machine = next
-    if machine.serve(edit plan, product, product_lots) { waiting.push(machine, is_served_first) }
+    spec (before, queue) = (plan, waiting.items())
+    var machine = waiting.pop(is_served_first) else return
+    spec (first, rest) = (machine, waiting.items())
+    proof queue_is_reordered(plan, queue, rest + [first], product)
+    if machine.serve(edit plan, product, product_lots) {
+      proof machine_returns(before, plan, rest, first, machine, product)
+      spec longer = rest + [machine]
+      waiting.push(machine, is_served_first)
+      proof queue_is_reordered(plan, longer, waiting.items(), product)
+    } else {
+      proof machine_leaves(plan, rest, first, product)
+    }
   }
 }
 
 fn machines_for(plan: Plan, product: ProofOnly<Text>, product_slots: [Size]) -> List<Machine> {
   proved require are_slots_of(plan, product, product_slots)
-  claim every machine in result { is_for(plan, machine, product) }
+  claim is_queue(plan, result, product)
 
+  groups = slots_by_machine(plan, product, product_slots)
   var machines = List<Machine>()
-  for _, machine_slots in product_slots.group_by(at => copy plan.refills[at].slot.machine) {
+  for _, machine_slots in groups {
+    invariant every machine in machines { is_current(plan, machine, product) }
+    invariant every machine in machines {
+      not _rest.has(plan.refills[machine.supply.at].slot.machine)
+    }
+
+    invariant machines.all_distinct(machine => name_of(plan, machine))
+    invariant every at in 0..plan.refills.size {
+      if sells(plan, at, product) and not _rest.has(plan.refills[at].slot.machine) {
+        any machine in machines { owns(plan, machine.supply.at, at) }
+      }
+    }
+
     machines.push(Machine.new(plan, product, machine_slots))
   }
 
   machines
 }
 
+fn slots_by_machine(
+  plan: Plan,
+  product: ProofOnly<Text>,
+  product_slots: [Size],
+) -> Map<Text, List<Size>> {
+  proved require are_slots_of(plan, product, product_slots)
+  claim every name, list in result {
+    are_machine_slots(plan, product, list) and plan.refills[list[0]].slot.machine == name
+  }
+
+  claim every at in product_slots { result.has(plan.refills[at].slot.machine) }
+
+  var groups = Map<Text, List<Size>>()
+  for done, at in product_slots {
+    invariant every name, list in groups {
+      list.size > 0 and is_rising(list) and every index in list {
+        sells(plan, index, product)
+          and plan.refills[index].slot.machine == name
+          and index <= product_slots[done - 1]
+      }
+    }
+
+    invariant done > 0 or groups.is_empty()
+    invariant every index in product_slots[..done] {
+      groups.get(plan.refills[index].slot.machine) is some(list) and list.has(index)
+    }
+
+    groups.get_or_insert(plan.refills[at].slot.machine, []).push(at)
+  }
+
+  groups
+}
+
 fn Machine.new(plan: Plan, product: ProofOnly<Text>, machine_slots: [Size]) -> Machine {
-  proved require every at in machine_slots { sells(plan, at, product) }
-  claim is_for(plan, result, product)
+  proved require are_machine_slots(plan, product, machine_slots)
+  claim is_current(plan, result, product) and result.supply.at == machine_slots[0]
 
   supplies = machine_slots.map(at => slot_supply(plan.refills, at))
+  open = supplies.filter(supply => plan.refills[supply.at].has_room())
+  prove supplies.all_distinct(supply => supply.at)
+  prove open.all_distinct(supply => supply.at)
+  prove are_open_slots(plan, machine_slots[0], open)
+  proof slots_are_ordered(open)
+  spec unordered = open
+  open_slots = Heap.of(open, goes_first)
+  proof open_slots_are_reordered(plan, machine_slots[0], unordered, open_slots.items())
   Machine {
     supply: Supply {
       items: supplies.sum(supply => supply.items),
       daily_millionths: supplies.sum(supply => supply.daily_millionths),
       at: machine_slots[0],
     },
-    open_slots: Heap.of(supplies.filter(supply => plan.refills[supply.at].has_room()), goes_first),
+    open_slots,
   }
 }
 
@@ -176,17 +264,43 @@ fn Machine.serve(
   product: ProofOnly<Text>,
   product_lots: [Size],
 ) -> Bool {
-  proved require is_for(plan, self, product) and are_lots_of(plan, product, product_lots)
+  proved require is_current(plan, self, product) and are_lots_of(plan, product, product_lots)
   proved require keeps_rules(plan)
-  claim plans.is_same_route(old plan, plan) and keeps_rules(plan)
-  claim is_for(plan, self, product)
+  claim keeps_rules(plan) and @supply.at == old @supply.at
+  claim if result {
+    is_current(plan, self, product) and changes_only(old plan, plan, @supply.at)
+  } else {
+    identical(plan, old plan) and is_finished(plan, @supply.at)
+  }
 
-  Supply { at, .. } = @open_slots.pop(goes_first) else return false
-  lot = product_lots.first_where(each_lot => plan.can_pack(at, each_lot)) else return false
+  proof slots_are_ordered(@open_slots.items())
+  first = @open_slots.pop(goes_first) else return false
+  at = first.at
+  spec rest = @open_slots.items()
+  prove is_heap(rest, goes_first)
+  proof open_slots_are_reordered(plan, @supply.at, (old @open_slots).items(), rest + [first])
+  proof first_runs_out_first(plan, @supply.at, (old @open_slots).items(), first)
+  lot = product_lots.first_where(each_lot => plan.can_pack(at, each_lot)) else {
+    proof fairness.peers_are_done(plan, at)
+    return false
+  }
+
   prove fairness.is_oldest_for(plan, at, lot)
   plan.pack(at, lot)
   proof fairness.oldest_stays_first(old plan, plan, at, lot)
+  proof fairness.machines_stay_even(old plan, plan, at, lot)
+  proof fairness.done_stays_done(old plan, plan, at, lot)
   @supply.items += 1
-  if plan.refills[at].has_room() { @open_slots.push(slot_supply(plan.refills, at), goes_first) }
+  if plan.refills[at].has_room() {
+    supply = slot_supply(plan.refills, at)
+    proof slots_are_ordered(rest + [supply])
+    @open_slots.push(supply, goes_first)
+    prove is_heap(@open_slots.items(), goes_first)
+    prove are_open_slots(plan, @supply.at, rest + [supply])
+    proof open_slots_are_reordered(plan, @supply.at, rest + [supply], @open_slots.items())
+  } else {
+    prove are_open_slots(plan, @supply.at, rest)
+  }
+
   true
 }

@@ -2,7 +2,9 @@
 part of sharing
 
 spec fn keeps_rules(plan: Plan) -> Bool {
-  fairness.skips_idle_slots(plan) and fairness.uses_oldest_first(plan)
+  fairness.skips_idle_slots(plan)
+    and fairness.uses_oldest_first(plan)
+    and fairness.is_even_within_machines(plan)
 }
 
 spec fn sells(plan: Plan, at: Int, product: Str) -> Bool {
@@ -39,6 +41,149 @@ spec fn are_lots_of(plan: Plan, product: Str, list: [Size]) -> Bool {
     }
 }
 
-spec fn is_for(plan: Plan, machine: Machine, product: Str) -> Bool {
-  every supply in machine.open_slots.items() { sells(plan, supply.at, product) }
+// Says whether `list` has each of one machine's slots that sell the product, once.
+spec fn are_machine_slots(plan: Plan, product: Str, list: [Size]) -> Bool {
+  list.size > 0
+    and is_rising(list)
+    and sells(plan, list[0], product)
+    and (every at in list { owns(plan, list[0], at) })
+    and every at in 0..plan.refills.size {
+      if owns(plan, list[0], at) { list.has(at) }
+    }
+}
+
+// Says whether the slot `at` counts toward the supply of the machine that has the slot `home`.
+spec fn owns(plan: Plan, home: Int, at: Int) -> Bool {
+  0 <= at < plan.refills.size
+    and 0 <= home < plan.refills.size
+    and fairness.are_peers(plan.refills[home].slot, plan.refills[at].slot)
+}
+
+spec fn is_open(plan: Plan, home: Int, at: Int) -> Bool {
+  owns(plan, home, at) and plan.refills[at].filled < plan.refills[at].slot.capacity
+}
+
+// Says whether `open` has the supply of each of a machine's slots that have room, once.
+spec fn are_open_slots(plan: Plan, home: Int, open: [Supply]) -> Bool {
+  open.all_distinct(supply => supply.at)
+    and (every at in 0..plan.refills.size {
+      if is_open(plan, home, at) {
+        any supply in open { supply.at == at }
+      }
+    })
+    and every supply in open {
+      is_open(plan, home, supply.at)
+        and supply.items == plan.refills[supply.at].filled
+        and supply.daily_millionths == plan.refills[supply.at].slot.daily_sales.units
+    }
+}
+
+// Says whether all that `machine` holds is true of the plan.
+spec fn is_current(plan: Plan, machine: Machine, product: Str) -> Bool {
+  sells(plan, machine.supply.at, product)
+    and is_heap(machine.open_slots.items(), goes_first)
+    and are_open_slots(plan, machine.supply.at, machine.open_slots.items())
+}
+
+spec fn is_finished(plan: Plan, home: Int) -> Bool {
+  every at in 0..plan.refills.size {
+    if owns(plan, home, at) { fairness.is_done(plan, at) }
+  }
+}
+
+// Says whether only one machine's slots were added to.
+spec fn changes_only(before: Plan, after: Plan, home: Int) -> Bool {
+  plans.is_same_route(before, after)
+    and stays_done(before, after)
+    and every at in 0..before.refills.size {
+      owns(before, home, at) or after.refills[at] == before.refills[at]
+    }
+}
+
+spec fn name_of(plan: Plan, machine: Machine) -> [u8] {
+  refill = plan.refills.get(machine.supply.at) else return []
+  refill.slot.machine.bytes
+}
+
+// Says whether `machines` has, once, each machine that could still take an item of the product.
+spec fn is_queue(plan: Plan, machines: [Machine], product: Str) -> Bool {
+  (every machine in machines { is_current(plan, machine, product) })
+    and machines.all_distinct(machine => name_of(plan, machine))
+    and every at in 0..plan.refills.size {
+      if sells(plan, at, product) and not fairness.is_done(plan, at) {
+        any machine in machines { owns(plan, machine.supply.at, at) }
+      }
+    }
+}
+
+spec fn stays_done(before: Plan, after: Plan) -> Bool {
+  every at in 0..before.refills.size {
+    if fairness.is_done(before, at) { fairness.is_done(after, at) }
+  }
+}
+
+proof fn supplies_are_ordered(a: Supply, b: Supply, c: Supply) {
+  claim not (goes_first(a, b) and goes_first(b, a))
+  claim if goes_first(a, c) { goes_first(a, b) or goes_first(b, c) }
+}
+
+proof fn slots_are_ordered(supplies: [Supply]) {
+  claim is_strict_weak_order(supplies, goes_first)
+
+  prove every a in supplies {
+    every b in supplies {
+      every c in supplies { not goes_first(a, c) or goes_first(a, b) or goes_first(b, c) }
+    }
+  } by {
+    supplies_are_ordered(a, b, c)
+  }
+}
+
+proof fn open_slots_are_reordered(plan: Plan, home: Int, was: [Supply], now: [Supply]) {
+  require are_open_slots(plan, home, was) and is_permutation(now, was)
+  claim are_open_slots(plan, home, now)
+
+  permutation_distinct(now, was, supply => supply.at)
+}
+
+proof fn first_runs_out_first(plan: Plan, home: Int, open: [Supply], first: Supply) {
+  require are_open_slots(plan, home, open)
+    and open.has(first)
+    and is_minimum(first, open, goes_first)
+  claim fairness.runs_out_first(plan, first.at)
+}
+
+proof fn queue_is_reordered(plan: Plan, was: [Machine], now: [Machine], product: Str) {
+  require is_queue(plan, was, product) and is_permutation(now, was)
+  claim is_queue(plan, now, product)
+
+  permutation_distinct(now, was, machine => name_of(plan, machine))
+}
+
+proof fn others_stay_current(before: Plan, after: Plan, home: Int, machine: Machine, product: Str) {
+  require changes_only(before, after, home)
+  require is_current(before, machine, product) and not owns(before, home, machine.supply.at)
+  claim is_current(after, machine, product)
+}
+
+proof fn machine_returns(
+  before: Plan,
+  after: Plan,
+  rest: [Machine],
+  was: Machine,
+  now: Machine,
+  product: Str,
+) {
+  require is_queue(before, rest + [was], product) and changes_only(before, after, was.supply.at)
+  require is_current(after, now, product) and now.supply.at == was.supply.at
+  claim is_queue(after, rest + [now], product)
+
+  prove every machine in rest { is_current(after, machine, product) } by {
+    others_stay_current(before, after, was.supply.at, machine, product)
+  }
+}
+
+proof fn machine_leaves(plan: Plan, rest: [Machine], machine: Machine, product: Str) {
+  require is_queue(plan, rest + [machine], product) and is_finished(plan, machine.supply.at)
+  claim is_queue(plan, rest, product)
 }

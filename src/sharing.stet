@@ -41,6 +41,7 @@ pub fn share(all_slots: [Slot], lots: [Lot], delivery: Date) -> Plan {
   claim result.delivery == delivery
   claim is_permutation(result.refills.map(refill => refill.slot), all_slots)
   claim is_permutation(result.lots, lots)
+  claim fairness.is_fair(result)
   claim fairness.skips_idle_slots(result) and fairness.is_even_within_machines(result)
   claim fairness.leaves_nothing_usable(result) and fairness.uses_oldest_first(result)
 
@@ -148,22 +149,28 @@ fn share_product(
 
   machines = machines_for(plan, product, product_slots)
   spec unordered = machines
+  proof machines_are_ordered(machines)
   var waiting = Heap.of(machines, is_served_first)
   proof queue_is_reordered(plan, unordered, waiting.items(), product)
   loop {
     invariant plans.is_same_route(old plan, plan)
       and keeps_rules(plan)
       and stays_done(old plan, plan)
-    invariant is_queue(plan, waiting.items(), product)
+    invariant is_queue(plan, waiting.items(), product) and is_heap(waiting.items(), is_served_first)
 
     spec (before, queue) = (plan, waiting.items())
+    proof machines_are_ordered(queue)
     var machine = waiting.pop(is_served_first) else return
     spec (first, rest) = (machine, waiting.items())
     proof queue_is_reordered(plan, queue, rest + [first], product)
+    prove is_heap(rest, is_served_first)
+    proof first_is_next(plan, queue, first, product)
     if machine.serve(edit plan, product, product_lots) {
       proof machine_returns(before, plan, rest, first, machine, product)
       spec longer = rest + [machine]
+      proof machines_are_ordered(longer)
       waiting.push(machine, is_served_first)
+      prove is_heap(waiting.items(), is_served_first)
       proof queue_is_reordered(plan, longer, waiting.items(), product)
     } else {
       proof machine_leaves(plan, rest, first, product)
@@ -234,6 +241,7 @@ fn Machine.new(plan: Plan, product: ProofOnly<Text>, machine_slots: [Size]) -> M
   claim is_current(plan, result, product) and result.supply.at == machine_slots[0]
 
   supplies = machine_slots.map(at => slot_supply(plan.refills, at))
+  proof supplies_add_up(plan.refills, plan.refills[machine_slots[0]].slot, supplies)
   open = supplies.filter(supply => plan.refills[supply.at].has_room())
   prove supplies.all_distinct(supply => supply.at)
   prove open.all_distinct(supply => supply.at)
@@ -265,7 +273,7 @@ fn Machine.serve(
   product_lots: [Size],
 ) -> Bool {
   proved require is_current(plan, self, product) and are_lots_of(plan, product, product_lots)
-  proved require keeps_rules(plan)
+  proved require keeps_rules(plan) and is_next(plan, @supply.at)
   claim keeps_rules(plan) and @supply.at == old @supply.at
   claim if result {
     is_current(plan, self, product) and changes_only(old plan, plan, @supply.at)
@@ -290,6 +298,8 @@ fn Machine.serve(
   proof fairness.oldest_stays_first(old plan, plan, at, lot)
   proof fairness.machines_stay_even(old plan, plan, at, lot)
   proof fairness.done_stays_done(old plan, plan, at, lot)
+  proof fairness.stays_fair(old plan, plan, at, lot)
+  proof fairness.totals_grow(old plan, plan, at, lot, plan.refills[@supply.at].slot)
   @supply.items += 1
   if plan.refills[at].has_room() {
     supply = slot_supply(plan.refills, at)

@@ -5,6 +5,7 @@ spec fn keeps_rules(plan: Plan) -> Bool {
   fairness.skips_idle_slots(plan)
     and fairness.uses_oldest_first(plan)
     and fairness.is_even_within_machines(plan)
+    and fairness.is_fair(plan)
 }
 
 spec fn sells(plan: Plan, at: Int, product: Str) -> Bool {
@@ -81,6 +82,10 @@ spec fn are_open_slots(plan: Plan, home: Int, open: [Supply]) -> Bool {
 // Says whether all that `machine` holds is true of the plan.
 spec fn is_current(plan: Plan, machine: Machine, product: Str) -> Bool {
   sells(plan, machine.supply.at, product)
+    and machine.supply.items
+      == fairness.machine_items(plan.refills, plan.refills[machine.supply.at].slot)
+    and machine.supply.daily_millionths
+      == fairness.machine_sales(plan.refills, plan.refills[machine.supply.at].slot)
     and is_heap(machine.open_slots.items(), goes_first)
     and are_open_slots(plan, machine.supply.at, machine.open_slots.items())
 }
@@ -164,6 +169,10 @@ proof fn others_stay_current(before: Plan, after: Plan, home: Int, machine: Mach
   require changes_only(before, after, home)
   require is_current(before, machine, product) and not owns(before, home, machine.supply.at)
   claim is_current(after, machine, product)
+
+  slot = before.refills[machine.supply.at].slot
+  prove fairness.machine_items(after.refills, slot) == fairness.machine_items(before.refills, slot)
+  prove fairness.machine_sales(after.refills, slot) == fairness.machine_sales(before.refills, slot)
 }
 
 proof fn machine_returns(
@@ -186,4 +195,85 @@ proof fn machine_returns(
 proof fn machine_leaves(plan: Plan, rest: [Machine], machine: Machine, product: Str) {
   require is_queue(plan, rest + [machine], product) and is_finished(plan, machine.supply.at)
   claim is_queue(plan, rest, product)
+}
+
+proof fn machines_are_ordered(machines: [Machine]) {
+  claim is_strict_weak_order(machines, is_served_first)
+
+  prove every a in machines {
+    every b in machines {
+      every c in machines {
+        not is_served_first(a, c) or is_served_first(a, b) or is_served_first(b, c)
+      }
+    }
+  } by {
+    supplies_are_ordered(a.supply, b.supply, c.supply)
+  }
+}
+
+// Says whether the machine that has the slot `home` is the one to serve, whichever slot it uses.
+spec fn is_next(plan: Plan, home: Int) -> Bool {
+  every at in 0..plan.refills.size {
+    if owns(plan, home, at) { fairness.is_neediest(plan, at) }
+  }
+}
+
+proof fn first_is_next(plan: Plan, queue: [Machine], first: Machine, product: Str) {
+  require is_queue(plan, queue, product)
+    and is_current(plan, first, product)
+    and is_minimum(first, queue, is_served_first)
+  claim is_next(plan, first.supply.at)
+
+  home = plan.refills[first.supply.at].slot
+  prove every at, other in plan.refills {
+    if other.slot.product == product and not fairness.is_done(plan, at) {
+      fairness.has_no_more(plan.refills, home, 0, other.slot)
+    }
+  } by {
+    prove sells(plan, at, product)
+    if queue.first_where(machine => owns(plan, machine.supply.at, at)) is some(machine) {
+      prove not is_served_first(machine, first) and is_current(plan, machine, product)
+      fairness.peers_share_totals(plan.refills, plan.refills[machine.supply.at].slot, other.slot)
+    }
+  }
+
+  prove every at in 0..plan.refills.size {
+    if owns(plan, first.supply.at, at) { fairness.is_neediest(plan, at) }
+  } by {
+    fairness.peers_share_totals(plan.refills, home, plan.refills[at].slot)
+  }
+}
+
+// Adding up the supplies of a machine's slots gives its totals.
+proof fn supplies_add_up(refills: [Refill], slot: Slot, supplies: [Supply]) {
+  require every later in 0..supplies.size {
+    every earlier in 0..later { supplies[earlier].at < supplies[later].at }
+  }
+
+  require every supply in supplies {
+    supply.at < refills.size
+      and fairness.are_peers(slot, refills[supply.at].slot)
+      and supply.items == refills[supply.at].filled
+      and supply.daily_millionths == refills[supply.at].slot.daily_sales.units
+  }
+
+  require every at, refill in refills {
+    if fairness.are_peers(slot, refill.slot) {
+      any supply in supplies { supply.at == at }
+    }
+  }
+
+  decreases refills.size
+  claim supplies.sum(supply => supply.items) == fairness.machine_items(refills, slot)
+  claim supplies.sum(supply => supply.daily_millionths) == fairness.machine_sales(refills, slot)
+
+  if refills.size > 0 {
+    last = refills.size - 1
+    if fairness.are_peers(slot, refills[last].slot) {
+      prove supplies.size > 0 and supplies[supplies.size - 1].at == last
+      supplies_add_up(refills[..last], slot, supplies[..supplies.size - 1])
+    } else {
+      supplies_add_up(refills[..last], slot, supplies)
+    }
+  }
 }

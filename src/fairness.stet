@@ -1,9 +1,9 @@
 // What it means to share the stock well. These rules are about a plan, however it was made, and
 // `sharing.share` is proved to keep them.
-part proofs/fairness
+part proofs/fairness, proofs/fullest
 
 import time
-import ./plans { Plan, Refill }
+import ./plans { Batch, Plan, Refill }
 import ./slots { Slot }
 
 pub spec fn days_left(plan: Plan, lot: Int) -> Int {
@@ -122,4 +122,38 @@ pub spec fn uses_oldest_first(plan: Plan) -> Bool {
       }
     }
   }
+}
+
+// The last two rules are about the harm that the others are meant to prevent. They don't mention
+// days of supply, or the order in which dates are used.
+
+// No machine goes without a product, while another is packed to hold more than one of it.
+pub spec fn starves_no_machine(plan: Plan) -> Bool {
+  every empty in plan.refills {
+    if empty.slot.daily_sales.units > 0
+        and empty.slot.capacity > 0
+        and machine_items(plan.refills, empty.slot) == 0 {
+      every other in plan.refills {
+        if other.slot.product == empty.slot.product and other.batches.size > 0 {
+          machine_items(plan.refills, other.slot) <= 1
+        }
+      }
+    }
+  }
+}
+
+// No other safe way to fill the slots that sell leaves less of any product in the warehouse.
+pub spec fn packs_the_most(plan: Plan) -> Bool {
+  every other: Plan {
+    every product: Text {
+      if plans.is_same_route(plan, other) and skips_idle_slots(other) {
+        left_over(plan, product) <= left_over(other, product)
+      }
+    }
+  }
+}
+
+spec fn left_over(plan: Plan, product: Str) -> Int {
+  range_list(0, plan.lots.size)
+    .sum(lot => if plan.lots[lot].product == product { plan.left[lot] } else { 0 })
 }

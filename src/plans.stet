@@ -45,12 +45,12 @@ pub spec fn held_after(slot: Slot, batches: [Batch]) -> Int {
   slot.contents + batches.sum(batch => batch.count)
 }
 
-spec fn taken(batches: [Batch], lot: Int) -> Int {
+pub spec fn taken(batches: [Batch], lot: Int) -> Int {
   batches.sum(batch => if batch.lot == lot { batch.count } else { 0 })
 }
 
 // A batch's last item waits the longest, so that's the one to check.
-spec fn is_sound(slot: Slot, batches: [Batch], lots: [Lot], delivery: Date) -> Bool {
+pub spec fn is_sound(slot: Slot, batches: [Batch], lots: [Lot], delivery: Date) -> Bool {
   every at, batch in batches {
     batch.count > 0
       and batch.lot < lots.size

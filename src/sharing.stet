@@ -44,8 +44,12 @@ pub fn share(all_slots: [Slot], lots: [Lot], delivery: Date) -> Plan {
   claim fairness.is_fair(result)
   claim fairness.skips_idle_slots(result) and fairness.is_even_within_machines(result)
   claim fairness.leaves_nothing_usable(result) and fairness.uses_oldest_first(result)
+  claim fairness.starves_no_machine(result) and fairness.packs_the_most(result)
 
-  share_in_order(order.by_name(all_slots), order.oldest_first(lots), delivery)
+  plan = share_in_order(order.by_name(all_slots), order.oldest_first(lots), delivery)
+  proof fairness.fair_plans_starve_no_machine(plan)
+  proof fairness.nothing_is_fuller(plan)
+  plan
 }
 
 // The order of the rows changes nothing. `read_slots` refuses a slot that's listed twice.

@@ -156,3 +156,25 @@ proof fn item_stays_fair(
     prove has_no_more(before.refills, from, 1, to)
   }
 }
+
+pub proof fn fair_plans_starve_no_machine(plan: Plan) {
+  require is_fair(plan)
+  claim starves_no_machine(plan)
+
+  prove every at, empty in plan.refills {
+    every other in plan.refills {
+      if empty.slot.daily_sales.units > 0
+          and empty.slot.capacity > 0
+          and machine_items(plan.refills, empty.slot) == 0
+          and other.slot.product == empty.slot.product
+          and other.batches.size > 0 {
+        machine_items(plan.refills, other.slot) <= 1
+      }
+    }
+  } by {
+    prove empty.filled == 0
+    prove machine_sales(plan.refills, empty.slot) > 0
+    prove could_take(plan, at, other.batches[0].lot)
+    prove has_no_more(plan.refills, other.slot, 1, empty.slot)
+  }
+}

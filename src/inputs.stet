@@ -10,12 +10,17 @@ pub data Mistake { line: Int, message: Text }
 
 // Reads a file with the columns machine, slot, product, capacity, daily_sales and contents.
 pub fn read_slots(text: Str) -> List<Slot> {
+  // No slot is listed twice, so none can be filled twice.
+  claim if succeeds { result.all_distinct(slot => (slot.machine, slot.name)) }
+
   var found = List<Slot>(), first_lines = Map<(Text, Text), Int>()
   columns = ["machine", "slot", "product", "capacity", "daily_sales", "contents"]
   each_row(text, columns, row => {
+    invariant found.all_distinct(slot => (slot.machine, slot.name))
+    invariant every slot in found { first_lines.has((slot.machine, slot.name)) }
+
     slot = row.slot()
-    first_line = first_lines.get_or_insert((slot.machine, slot.name), row.line)
-    if first_line != row.line {
+    if first_lines.put((slot.machine, slot.name), row.line) is some(first_line) {
       fail row.mistake("slot {slot.name} of {slot.machine} is already on line {first_line}")
     }
 

@@ -1,4 +1,4 @@
-import ./samples { cola_lot, cola_slot }
+import ./samples { cola_lot, cola_slot, day }
 
 const slots_header = "machine,slot,product,capacity,daily_sales,contents\n"
 const stock_header = "product,quantity,expires\n"
@@ -33,10 +33,41 @@ test "rows of one product and date are added up" {
     == "3: the rows of Cola that expire 2027-01-09 add up to over a billion"
 }
 
+type Product = cola | chips
+type DaysLeft = Int where 0 <= it <= 2
+
+test "each lot has the sum of its rows, in any order" (rows: List<(Product, DaysLeft, u16)>) {
+  lines = rows.map(((product, days, quantity)) => "{product.name},{quantity},{day(days)}\n")
+  lots = read_stock(stock_header + lines.join(""))
+  expect lots.size == Set.of(rows.map(row => (row.0, row.1))).size
+  for (product, days, _) in rows {
+    quantity = rows.filter(row => row.0 == product and row.1 == days).sum(row => Int(row.2))
+    expect lots.has(Lot { product: product.name, expires: day(days), quantity })
+  }
+}
+
+test "daily sales are read to the millionth, and the rest is dropped" (millionths: u32, rest: u8) {
+  text = "{millionths / 1_000_000}.{(millionths % 1_000_000).zero_pad(6)}"
+  expect parse_daily_sales(each(text, "{text}{rest}")) == Millionths.units(millionths)
+}
+
 test "daily sales are rounded down" {
   expect parse_daily_sales("0.9999999") == 0.999999
   expect parse_daily_sales(each("2", "2.", "02.0")) == 2
   expect parse_daily_sales(".5") == 0.5
+}
+
+test "the largest counts and sales are accepted" {
+  expect read_slots(slots_header + "Gym,A1,Cola,1000000000,1000000,1000000000")
+    == [cola_slot("Gym", 1_000_000_000, 1_000_000, 1_000_000_000)]
+  expect read_stock(stock_header + "Cola,1000000000,2027-01-09") == [cola_lot(1_000_000_000, 3)]
+}
+
+test "names that differ only by capitals or zeros are different slots" {
+  rows =
+    "M2,A1,Cola,9,1,0\nm2,A1,Cola,9,1,0\nM02,A1,Cola,9,1,0\nM2,a1,Cola,9,1,0\nM2,A01,Cola,9,1,0"
+  expect read_slots(slots_header + rows).map(slot => "{slot.machine} {slot.name}").join(",")
+    == "M2 A1,m2 A1,M02 A1,M2 a1,M2 A01"
 }
 
 test "a number that's malformed or out of range is refused" {

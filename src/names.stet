@@ -16,8 +16,6 @@ pub fn sort_key(name: Str) -> (List<Part>, Text) {
 
   var parts = List<Part>(), at = 0
   while at < name.size {
-    invariant parts.size <= at
-
     words_end = if name.bytes[at..].find_in(digits) is some(offset) {
       at + offset
     } else {

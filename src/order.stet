@@ -26,7 +26,6 @@ pub fn oldest_first(lots: [Lot]) -> List<Lot> {
   claim is_permutation(result, lots)
   claim result.sorted((a, b) => lot_key(a) < lot_key(b))
 
-  prove is_strict_weak_order(lots, (a, b) => lot_key(a) < lot_key(b))
   lots.sorted_by(lot => lot_key(lot))
 }
 
@@ -49,6 +48,4 @@ pub proof fn slots_have_one_order(a: [Slot], b: [Slot]) {
 pub proof fn lots_have_one_order(a: [Lot], b: [Lot]) {
   require is_permutation(a, b)
   claim identical(oldest_first(a), oldest_first(b))
-
-  permutation_sorted(oldest_first(a), oldest_first(b), (x, y) => lot_key(x) < lot_key(y))
 }

@@ -75,6 +75,7 @@ fn share_in_order(all_slots: [Slot], take lots: List<Lot>, delivery: Date) -> Pl
   stock = lots_by_product(plan)
   sellers = slots_by_product(plan)
   for product, product_slots in sellers {
+    // Each product's turn keeps the rules for all of them, and finishes its own slots.
     invariant plans.is_same_route(start, plan) and keeps_rules(plan)
     invariant every at in 0..start.refills.size {
       fairness.is_done(plan, at)
@@ -83,7 +84,6 @@ fn share_in_order(all_slots: [Slot], take lots: List<Lot>, delivery: Date) -> Pl
     }
 
     product_lots = stock.get(product) else continue
-    prove are_slots_of(start, product, product_slots)
     prove are_lots_of(start, product, product_lots)
     share_product(edit plan, proof_only(product), product_slots, product_lots)
   }
@@ -152,10 +152,7 @@ fn share_product(
   }
 
   machines = machines_for(plan, product, product_slots)
-  spec unordered = machines
-  proof machines_are_ordered(machines)
   var waiting = Heap.of(machines, is_served_first)
-  proof queue_is_reordered(plan, unordered, waiting.items(), product)
   loop {
     invariant plans.is_same_route(old plan, plan)
       and keeps_rules(plan)
@@ -172,7 +169,6 @@ fn share_product(
     if machine.serve(edit plan, product, product_lots) {
       proof machine_returns(before, plan, rest, first, machine, product)
       spec longer = rest + [machine]
-      proof machines_are_ordered(longer)
       waiting.push(machine, is_served_first)
       prove is_heap(waiting.items(), is_served_first)
       proof queue_is_reordered(plan, longer, waiting.items(), product)
@@ -189,12 +185,6 @@ fn machines_for(plan: Plan, product: ProofOnly<Text>, product_slots: [Size]) -> 
   groups = slots_by_machine(plan, product, product_slots)
   var machines = List<Machine>()
   for _, machine_slots in groups {
-    invariant every machine in machines { is_current(plan, machine, product) }
-    invariant every machine in machines {
-      not _rest.has(plan.refills[machine.supply.at].slot.machine)
-    }
-
-    invariant machines.all_distinct(machine => name_of(plan, machine))
     invariant every at in 0..plan.refills.size {
       if sells(plan, at, product) and not _rest.has(plan.refills[at].slot.machine) {
         any machine in machines { owns(plan, machine.supply.at, at) }
@@ -247,10 +237,8 @@ fn Machine.new(plan: Plan, product: ProofOnly<Text>, machine_slots: [Size]) -> M
   supplies = machine_slots.map(at => slot_supply(plan.refills, at))
   proof supplies_add_up(plan.refills, plan.refills[machine_slots[0]].slot, supplies)
   open = supplies.filter(supply => plan.refills[supply.at].has_room())
-  prove supplies.all_distinct(supply => supply.at)
   prove open.all_distinct(supply => supply.at)
   prove are_open_slots(plan, machine_slots[0], open)
-  proof slots_are_ordered(open)
   spec unordered = open
   open_slots = Heap.of(open, goes_first)
   proof open_slots_are_reordered(plan, machine_slots[0], unordered, open_slots.items())

@@ -73,8 +73,6 @@ pub proof fn totals_grow(before: Plan, after: Plan, at: Int, lot: Int, slot: Slo
     == machine_items(before.refills, slot)
       + if are_peers(slot, before.refills[at].slot) { 1 } else { 0 }
   claim machine_sales(after.refills, slot) == machine_sales(before.refills, slot)
-
-  prove after.refills == before.refills.with_item_at(at, after.refills[at])
 }
 
 // A machine's earlier items waited less than its next one will, so none of them is newer.
@@ -147,6 +145,7 @@ proof fn item_stays_fair(
       dates_never_fall(before, at, lot, giver, index)
     }
 
+    // The taker could have had the new item too, so it had no less supply than the giver.
     prove days_left(before, item) <= days_left(before, lot)
     prove before.lots[item].product == before.lots[lot].product
     prove could_take(before, taker, lot)
@@ -172,9 +171,7 @@ pub proof fn fair_plans_starve_no_machine(plan: Plan) {
       }
     }
   } by {
-    prove empty.filled == 0
     prove machine_sales(plan.refills, empty.slot) > 0
     prove could_take(plan, at, other.batches[0].lot)
-    prove has_no_more(plan.refills, other.slot, 1, empty.slot)
   }
 }

@@ -61,15 +61,7 @@ proof fn old_items_reach(plan: Plan, newest: Int, slot: Slot, batches: [Batch]) 
 
   if batches.size > 0 {
     (earlier, last) = (batches[..batches.size - 1], batches[batches.size - 1])
-    prove plans.is_sound(slot, earlier, plan.lots, plan.delivery)
     old_items_reach(plan, newest, slot, earlier)
-    prove count
-      == old_items(plan, newest, plan.lots.size, earlier)
-        + if is_old(plan, newest, last.lot) { last.count } else { 0 }
-    prove plans.sells_in_time(slot, plans.held_after(slot, batches) - 1, days_left(plan, last.lot))
-    prove if is_old(plan, newest, last.lot) {
-      plans.sells_in_time(slot, plans.held_after(slot, batches) - 1, days_left(plan, newest))
-    }
   }
 }
 
@@ -87,13 +79,7 @@ proof fn old_items_lead(plan: Plan, newest: Int, at: Int, count: Int, size: Int)
   claim old_items(plan, newest, plan.lots.size, refill.batches[..size])
     >= min(count, plans.held_after(refill.slot, refill.batches[..size]) - refill.slot.contents)
 
-  if size > 0 {
-    old_items_lead(plan, newest, at, count, size - 1)
-    (earlier, last) = (refill.batches[..size - 1], refill.batches[size - 1])
-    prove refill.batches[..size] == earlier + [last]
-    prove is_old(plan, newest, last.lot)
-      or plans.held_after(refill.slot, earlier) >= refill.slot.contents + count
-  }
+  if size > 0 { old_items_lead(plan, newest, at, count, size - 1) }
 }
 
 proof fn slot_has_most_old_items(plan: Plan, other: Plan, newest: Int, at: Int) {
@@ -107,8 +93,6 @@ proof fn slot_has_most_old_items(plan: Plan, other: Plan, newest: Int, at: Int) 
   refill = plan.refills[at]
   if count > 0 {
     old_items_reach(plan, newest, refill.slot, other.refills[at].batches)
-    prove not could_take(plan, at, newest)
-    prove refill.filled >= refill.slot.contents + count
     old_items_lead(plan, newest, at, count, refill.batches.size)
   }
 }

@@ -127,28 +127,11 @@ spec fn stays_done(before: Plan, after: Plan) -> Bool {
   }
 }
 
-proof fn supplies_are_ordered(a: Supply, b: Supply, c: Supply) {
-  claim not (goes_first(a, b) and goes_first(b, a))
-  claim if goes_first(a, c) { goes_first(a, b) or goes_first(b, c) }
-}
-
-proof fn slots_are_ordered(supplies: [Supply]) {
-  claim is_strict_weak_order(supplies, goes_first)
-
-  prove every a in supplies {
-    every b in supplies {
-      every c in supplies { not goes_first(a, c) or goes_first(a, b) or goes_first(b, c) }
-    }
-  } by {
-    supplies_are_ordered(a, b, c)
-  }
-}
+proof fn slots_are_ordered(supplies: [Supply]) { claim is_strict_weak_order(supplies, goes_first) }
 
 proof fn open_slots_are_reordered(plan: Plan, home: Int, was: [Supply], now: [Supply]) {
   require are_open_slots(plan, home, was) and is_permutation(now, was)
   claim are_open_slots(plan, home, now)
-
-  permutation_distinct(now, was, supply => supply.at)
 }
 
 proof fn first_runs_out_first(plan: Plan, home: Int, open: [Supply], first: Supply) {
@@ -161,8 +144,6 @@ proof fn first_runs_out_first(plan: Plan, home: Int, open: [Supply], first: Supp
 proof fn queue_is_reordered(plan: Plan, was: [Machine], now: [Machine], product: Str) {
   require is_queue(plan, was, product) and is_permutation(now, was)
   claim is_queue(plan, now, product)
-
-  permutation_distinct(now, was, machine => name_of(plan, machine))
 }
 
 proof fn others_stay_current(before: Plan, after: Plan, home: Int, machine: Machine, product: Str) {
@@ -199,16 +180,6 @@ proof fn machine_leaves(plan: Plan, rest: [Machine], machine: Machine, product: 
 
 proof fn machines_are_ordered(machines: [Machine]) {
   claim is_strict_weak_order(machines, is_served_first)
-
-  prove every a in machines {
-    every b in machines {
-      every c in machines {
-        not is_served_first(a, c) or is_served_first(a, b) or is_served_first(b, c)
-      }
-    }
-  } by {
-    supplies_are_ordered(a.supply, b.supply, c.supply)
-  }
 }
 
 // Says whether the machine that has the slot `home` is the one to serve, whichever slot it uses.
@@ -230,9 +201,7 @@ proof fn first_is_next(plan: Plan, queue: [Machine], first: Machine, product: St
       fairness.has_no_more(plan.refills, home, 0, other.slot)
     }
   } by {
-    prove sells(plan, at, product)
     if queue.first_where(machine => owns(plan, machine.supply.at, at)) is some(machine) {
-      prove not is_served_first(machine, first) and is_current(plan, machine, product)
       fairness.peers_share_totals(plan.refills, plan.refills[machine.supply.at].slot, other.slot)
     }
   }
@@ -270,7 +239,6 @@ proof fn supplies_add_up(refills: [Refill], slot: Slot, supplies: [Supply]) {
   if refills.size > 0 {
     last = refills.size - 1
     if fairness.are_peers(slot, refills[last].slot) {
-      prove supplies.size > 0 and supplies[supplies.size - 1].at == last
       supplies_add_up(refills[..last], slot, supplies[..supplies.size - 1])
     } else {
       supplies_add_up(refills[..last], slot, supplies)

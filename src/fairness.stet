@@ -6,6 +6,93 @@ import time
 import ./plans { Batch, Plan, Refill }
 import ./slots { Slot }
 
+// No item could go to a machine with fewer days of supply than its own would have without it.
+pub spec fn is_fair(plan: Plan) -> Bool {
+  every giver in plan.refills {
+    every batch in giver.batches {
+      every at, taker in plan.refills {
+        if could_take(plan, at, batch.lot) { has_no_more(plan.refills, giver.slot, 1, taker.slot) }
+      }
+    }
+  }
+}
+
+// No item could go to another slot of its machine with fewer days of supply than its own slot would
+// have without it.
+pub spec fn is_even_within_machines(plan: Plan) -> Bool {
+  every giver in plan.refills {
+    every taker in plan.refills {
+      if are_peers(giver.slot, taker.slot)
+          and giver.batches.size > 0
+          and taker.filled < taker.slot.capacity {
+        lasts_no_longer(
+          giver.filled - 1,
+          giver.slot.daily_sales.units,
+          taker.filled,
+          taker.slot.daily_sales.units,
+        )
+      }
+    }
+  }
+}
+
+// A slot with no sales gets nothing.
+pub spec fn skips_idle_slots(plan: Plan) -> Bool {
+  every refill in plan.refills {
+    refill.slot.daily_sales.units > 0 or refill.batches.size == 0
+  }
+}
+
+// No slot could take any item that's left in the warehouse.
+pub spec fn leaves_nothing_usable(plan: Plan) -> Bool {
+  every at in 0..plan.refills.size { is_done(plan, at) }
+}
+
+// No item that's left in the warehouse could take the place of a newer one, and so free it for
+// another slot. A batch's first item waits the least, so that's the one to check.
+pub spec fn uses_oldest_first(plan: Plan) -> Bool {
+  every refill in plan.refills {
+    every at, batch in refill.batches {
+      every lot in 0..plan.lots.size {
+        if plan.left[lot] > 0 and days_left(plan, lot) < days_left(plan, batch.lot) {
+          not suits(plan, lot, refill.slot, plans.held_after(refill.slot, refill.batches[..at]))
+        }
+      }
+    }
+  }
+}
+
+// The next two are about the harm that those rules are meant to prevent. They don't mention days of
+// supply, or the order in which dates are used.
+
+// No machine goes without a product, while another is packed to hold more than one of it.
+pub spec fn starves_no_machine(plan: Plan) -> Bool {
+  every empty in plan.refills {
+    if empty.slot.daily_sales.units > 0
+        and empty.slot.capacity > 0
+        and machine_items(plan.refills, empty.slot) == 0 {
+      every other in plan.refills {
+        if other.slot.product == empty.slot.product and other.batches.size > 0 {
+          machine_items(plan.refills, other.slot) <= 1
+        }
+      }
+    }
+  }
+}
+
+// No other safe way to fill the slots that sell leaves less of any product in the warehouse.
+pub spec fn packs_the_most(plan: Plan) -> Bool {
+  every other: Plan {
+    every product: Text {
+      if plans.is_same_route(plan, other) and skips_idle_slots(other) {
+        left_over(plan, product) <= left_over(other, product)
+      }
+    }
+  }
+}
+
+// The rest are the terms that the rules use.
+
 pub spec fn days_left(plan: Plan, lot: Int) -> Int {
   stock = plan.lots.get(lot) else return -1
   time.days_between(plan.delivery, stock.expires)
@@ -26,21 +113,9 @@ pub spec fn could_take(plan: Plan, at: Int, lot: Int) -> Bool {
     and suits(plan, lot, plan.refills[at].slot, plan.refills[at].filled)
 }
 
-// A slot with no sales gets nothing.
-pub spec fn skips_idle_slots(plan: Plan) -> Bool {
-  every refill in plan.refills {
-    refill.slot.daily_sales.units > 0 or refill.batches.size == 0
-  }
-}
-
 // Says whether this slot is full, or else can take nothing that's left in the warehouse.
 pub spec fn is_done(plan: Plan, at: Int) -> Bool {
   every lot in 0..plan.lots.size { plan.left[lot] == 0 or not could_take(plan, at, lot) }
-}
-
-// No slot could take any item that's left in the warehouse.
-pub spec fn leaves_nothing_usable(plan: Plan) -> Bool {
-  every at in 0..plan.refills.size { is_done(plan, at) }
 }
 
 // Says whether two slots count toward the same days of supply.
@@ -49,25 +124,6 @@ pub spec fn are_peers(a: Slot, b: Slot) -> Bool {
     and a.product == b.product
     and a.daily_sales.units > 0
     and b.daily_sales.units > 0
-}
-
-// No slot got an item that it would outlast another of its machine's slots without, unless that
-// one is full.
-pub spec fn is_even_within_machines(plan: Plan) -> Bool {
-  every giver in plan.refills {
-    every taker in plan.refills {
-      if are_peers(giver.slot, taker.slot)
-          and giver.batches.size > 0
-          and taker.filled < taker.slot.capacity {
-        lasts_no_longer(
-          giver.filled - 1,
-          giver.slot.daily_sales.units,
-          taker.filled,
-          taker.slot.daily_sales.units,
-        )
-      }
-    }
-  }
 }
 
 // The items in a machine of this slot's product, after loading.
@@ -94,63 +150,9 @@ pub spec fn has_no_more(refills: [Refill], slot: Slot, spared: Int, other: Slot)
   )
 }
 
-// No item could go to a machine with fewer days of supply than its own would have without it.
-pub spec fn is_fair(plan: Plan) -> Bool {
-  every giver in plan.refills {
-    every batch in giver.batches {
-      every at, taker in plan.refills {
-        if could_take(plan, at, batch.lot) { has_no_more(plan.refills, giver.slot, 1, taker.slot) }
-      }
-    }
-  }
-}
-
 // Compares days of supply, which are items divided by sales.
 pub spec fn lasts_no_longer(items: Int, sales: Int, other_items: Int, other_sales: Int) -> Bool {
   items * other_sales <= other_items * sales
-}
-
-// No item that's left in the warehouse could take the place of a newer one, and so free it for
-// another slot. A batch's first item waits the least, so that's the one to check.
-pub spec fn uses_oldest_first(plan: Plan) -> Bool {
-  every refill in plan.refills {
-    every at, batch in refill.batches {
-      every lot in 0..plan.lots.size {
-        if plan.left[lot] > 0 and days_left(plan, lot) < days_left(plan, batch.lot) {
-          not suits(plan, lot, refill.slot, plans.held_after(refill.slot, refill.batches[..at]))
-        }
-      }
-    }
-  }
-}
-
-// The last two rules are about the harm that the others are meant to prevent. They don't mention
-// days of supply, or the order in which dates are used.
-
-// No machine goes without a product, while another is packed to hold more than one of it.
-pub spec fn starves_no_machine(plan: Plan) -> Bool {
-  every empty in plan.refills {
-    if empty.slot.daily_sales.units > 0
-        and empty.slot.capacity > 0
-        and machine_items(plan.refills, empty.slot) == 0 {
-      every other in plan.refills {
-        if other.slot.product == empty.slot.product and other.batches.size > 0 {
-          machine_items(plan.refills, other.slot) <= 1
-        }
-      }
-    }
-  }
-}
-
-// No other safe way to fill the slots that sell leaves less of any product in the warehouse.
-pub spec fn packs_the_most(plan: Plan) -> Bool {
-  every other: Plan {
-    every product: Text {
-      if plans.is_same_route(plan, other) and skips_idle_slots(other) {
-        left_over(plan, product) <= left_over(other, product)
-      }
-    }
-  }
 }
 
 spec fn left_over(plan: Plan, product: Str) -> Int {

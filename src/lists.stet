@@ -1,4 +1,6 @@
 // Writes a plan as one packing list for each machine.
+part proofs/lists
+
 import time
 import unicode
 import ./plans { Batch, Plan, Refill }
@@ -43,24 +45,6 @@ fn by_machine(plan: Plan) -> List<[Refill]> {
 }
 
 fn machine_of(refill: Refill) -> Str { refill.slot.machine }
-
-proof fn one_run_for_each_machine(refills: [Refill]) {
-  require plans.are_together(refills.map(refill => refill.slot))
-  decreases refills.size
-
-  spec runs = refills.chunks_by(machine_of)
-  claim every run in runs {
-    any refill in refills { refill.slot.machine == run[0].slot.machine }
-  }
-
-  claim runs.all_distinct(run => run[0].slot.machine)
-
-  if refills.size > 0 {
-    rest = refills[runs[0].size..]
-    prove every refill in rest { refill.slot.machine != refills[0].slot.machine }
-    one_run_for_each_machine(rest)
-  }
-}
 
 fn items_to_load(plan: Plan, refills: [Refill]) -> Text {
   // The title has the machine and the sum of the counts, and the table has every row.

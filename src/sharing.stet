@@ -41,10 +41,14 @@ pub fn share(all_slots: [Slot], lots: [Lot], delivery: Date) -> Plan {
   claim result.delivery == delivery
   claim is_permutation(result.refills.map(refill => refill.slot), all_slots)
   claim is_permutation(result.lots, lots)
-  claim fairness.is_fair(result)
-  claim fairness.skips_idle_slots(result) and fairness.is_even_within_machines(result)
+
+  // A scarce product is shared fairly, among the slots that sell it.
+  claim fairness.is_fair(result) and fairness.is_even_within_machines(result)
+  claim fairness.starves_no_machine(result) and fairness.skips_idle_slots(result)
+
+  // No slot that sells is left short while the warehouse could fill it, even by swapping dates.
   claim fairness.leaves_nothing_usable(result) and fairness.uses_oldest_first(result)
-  claim fairness.starves_no_machine(result) and fairness.packs_the_most(result)
+  claim fairness.packs_the_most(result)
 
   plan = share_in_order(order.by_name(all_slots), order.oldest_first(lots), delivery)
   proof fairness.fair_plans_starve_no_machine(plan)
@@ -287,11 +291,7 @@ fn Machine.serve(
 
   prove fairness.is_oldest_for(plan, at, lot)
   plan.pack(at, lot)
-  proof fairness.oldest_stays_first(old plan, plan, at, lot)
-  proof fairness.machines_stay_even(old plan, plan, at, lot)
-  proof fairness.done_stays_done(old plan, plan, at, lot)
-  proof fairness.stays_fair(old plan, plan, at, lot)
-  proof fairness.totals_grow(old plan, plan, at, lot, plan.refills[@supply.at].slot)
+  proof item_keeps_rules(old plan, plan, @supply.at, at, lot)
   @supply.items += 1
   if plan.refills[at].has_room() {
     supply = slot_supply(plan.refills, at)

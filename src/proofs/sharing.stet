@@ -245,3 +245,22 @@ proof fn supplies_add_up(refills: [Refill], slot: Slot, supplies: [Supply]) {
     }
   }
 }
+
+// Packing the oldest item that suits the neediest machine's emptiest slot breaks no rule.
+proof fn item_keeps_rules(before: Plan, after: Plan, home: Int, at: Int, lot: Int) {
+  require plans.adds_one(before, after, at, lot) and owns(before, home, at) and keeps_rules(before)
+  require is_next(before, home) and fairness.runs_out_first(before, at)
+  require fairness.is_oldest_for(before, at, lot)
+
+  spec slot = before.refills[home].slot
+  claim keeps_rules(after) and changes_only(before, after, home)
+  claim fairness.machine_items(after.refills, slot)
+    == fairness.machine_items(before.refills, slot) + 1
+  claim fairness.machine_sales(after.refills, slot) == fairness.machine_sales(before.refills, slot)
+
+  fairness.oldest_stays_first(before, after, at, lot)
+  fairness.machines_stay_even(before, after, at, lot)
+  fairness.done_stays_done(before, after, at, lot)
+  fairness.stays_fair(before, after, at, lot)
+  fairness.totals_grow(before, after, at, lot, slot)
+}

@@ -74,6 +74,14 @@ test "a slot with no sales gets nothing, and its items aren't part of the supply
   expect counts(all_slots, [cola_lot(6)]) == [0, 3, 3]
 }
 
+test "the largest slots are compared exactly" {
+  all_slots = ["A1", "A2", "A3"].flat_map(name => [
+    cola_slot("Gym", 1_000_000_000, 999_999.999_999, contents: 999_999_990, name: name),
+    cola_slot("Lab", 1_000_000_000, 1_000_000, contents: 999_999_990, name: name),
+  ])
+  expect counts(all_slots, [cola_lot(7, 1000)]) == [1, 1, 1, 2, 1, 1]
+}
+
 test "no slots, no stock, or only another product's" {
   expect counts([], [cola_lot(5)]) == []
   expect counts([cola_slot("Gym", 5, 1)], []) == [0]

@@ -50,18 +50,19 @@ data Row { line: Int, cells: Map<Text, Text> }
 // Passes each row's cells in `columns` to `handle`. Other columns and empty rows are ignored.
 fn each_row(text: Str, columns: [Str], handle: fn(Row) fails Mistake) {
   {
-    var reader = csv.named_reader(text, ',')
-    reader.rename_columns(name => name.trim().lower_ascii())
-    for column in columns {
-      if not reader.names.has(column) {
-        fail Mistake { line: reader.line, message: "there's no column named {column}" }
+    // A `named_reader` would refuse an empty row that has too few or too many cells.
+    var reader = csv.reader(text, ',')
+    names = read_header(edit reader, columns)
+    while next_filled_row(edit reader) {
+      if reader.row.size != names.size {
+        fail csv.ParseError { line: reader.line, kind: :wrong_cell_count }
       }
-    }
 
-    while reader.next() {
-      if reader.row.all(cell => cell.is_blank()) { continue }
       cells = Map.of(columns, column => {
-        (copy column, copy unicode.trim(reader.get(column) else panic("the header has it")))
+        (
+          copy column,
+          copy unicode.trim(reader.row[names.find(column) else panic("the header has it")]),
+        )
       })
 
       handle(Row { line: reader.line, cells })
@@ -69,6 +70,32 @@ fn each_row(text: Str, columns: [Str], handle: fn(Row) fails Mistake) {
   } catch csv.ParseError(e) {
     fail Mistake { line: e.line, message: "{e.kind.message()}" }
   }
+}
+
+// Returns the names of all of the file's columns, which have to include `columns`.
+fn read_header(edit reader: csv.Reader, columns: [Str]) -> List<Text> {
+  var names = List<Text>()
+  if next_filled_row(edit reader) { names = reader.row.map(name => name.trim().lower_ascii()) }
+  named = names.filter(name => not name.is_empty())
+  if Set.of(named).size < named.size {
+    fail csv.ParseError { line: reader.line, kind: :duplicate_column }
+  }
+
+  for column in columns {
+    if not names.has(column) {
+      fail Mistake { line: reader.line, message: "there's no column named {column}" }
+    }
+  }
+
+  names
+}
+
+fn next_filled_row(edit reader: csv.Reader) -> Bool {
+  while reader.next() {
+    if not reader.row.all(cell => cell.is_blank()) { return true }
+  }
+
+  false
 }
 
 fn Row.slot(self) -> Slot {

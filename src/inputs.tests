@@ -25,6 +25,21 @@ test "a spreadsheet's export is read" {
   expect read_slots(text) == [cola_slot("Gym, upstairs", 10, 0.428571, 3)]
 }
 
+test "an empty row is skipped, however many cells it has and wherever it is" {
+  empty = each("\n", "  \n", ",\n", ",,\n", " , ,,,,,,\n")
+  expect read_stock("{empty}{stock_header}{empty}Cola,12,2027-01-09\n{empty}") == [cola_lot(12, 3)]
+  expect stock_mistake("{empty}Cola,12")
+    == "3: a row has a different number of cells than the header"
+}
+
+test "two columns can't have the same name, unless it's blank" {
+  expect read_stock(
+    "product,quantity,expires,{each("quantity", " Quantity", "note,note")}"
+  ) fails Mistake { line: 1, message: "two columns have the same name" }
+
+  expect read_stock("product,,quantity,expires,\nCola,a,12,2027-01-09,b") == [cola_lot(12, 3)]
+}
+
 test "rows of one product and date are added up" {
   rows = "Cola,2,2027-01-09\nCola,5,2027-01-10\nChips,1,2027-01-09\nCola,4,2027-01-09"
   expect read_stock(stock_header + rows)

@@ -59,13 +59,38 @@ ignored. Counts are whole numbers from 0 to a billion.
   the slot that would run out first. It's the oldest item that would stay fresh in that slot.
 
 ## What's proved, and what's tested
-Proved, for every plan (src/plans.stet):
+The proofs start from the slots and the stock as they were read, and end at the rows of the printed
+lists. They cover every run that finishes. That it does finish, without a panic, is only tested.
+
+Proved, that the plan is safe (src/plans.stet):
 - Each packed item is its slot's product, and reaches the front in date, by the rule above.
 - No slot is filled past its capacity.
 - Each item in stock is either packed once or left in the warehouse.
 
+Proved, that it's shared well (`share` in src/sharing.stet, with the rules in src/fairness.stet):
+- No packed item could be moved to a machine with fewer days of supply than its own would have
+  without it, unless room or freshness rules that out. The same goes for a machine's slots.
+- No machine that sells a product and has room is left with none, while another is packed to hold
+  more than one. A slot with no sales gets nothing.
+- Nothing that's left in the warehouse could go in a slot that sells, or take the place of a newer
+  item. No other safe way to fill the slots that sell packs more of any product.
+- The order of the slots and of the stock changes nothing in the plan.
+
+Proved, that the lists are the plan (src/lists.stet and src/main.stet):
+- Each machine has one list. Its rows are the items planned for that machine, each once, slot by
+  slot and from front to back, and its title has their total.
+- A product's reason for being short is "what's left would expire first" if the warehouse has some
+  that's good on the delivery day, and "out of stock" if it has none, unless it isn't in the file.
+- The lists are for the slots and stock that were read, and the date that was given. They're written
+  once, as they were made. No slot is planned twice.
+
 Only tested:
-- That the sharing is fair and packs as much as possible, against every other way to pack thousands
-  of small routes, and that the order of the rows changes nothing (src/model.tests).
-- Reading the files, and printing the plan as lists. test/large.sh checks the printed lists for
-  5,000 machines of 60 slots against the three proved rules. Planning those takes about 2 seconds.
+- That no exchange of several items and dates at once would be fairer. src/model.tests compares the
+  plan with every other way to pack thousands of small routes.
+- Who wins a tie, the order of names such as A2 and A10, and which day is today.
+- Reading the files' cells, adding up the stock's rows, and refusing a mistake.
+- Laying the rows out as a table, and the lines under "Not full after loading", including which
+  reason each slot is given.
+
+test/large.sh checks the printed lists for 5,000 machines of 60 slots against all six rules in
+NOTES.md. Planning those takes about 2 seconds.

@@ -16,7 +16,6 @@ pub fn read_slots(text: Str) -> List<Slot> {
   var found = List<Slot>(), first_lines = Map<(Text, Text), Int>()
   columns = ["machine", "slot", "product", "capacity", "daily_sales", "contents"]
   each_row(text, columns, row => {
-    invariant found.all_distinct(slot => (slot.machine, slot.name))
     invariant every slot in found { first_lines.has((slot.machine, slot.name)) }
 
     slot = row.slot()

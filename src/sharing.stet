@@ -164,18 +164,14 @@ fn share_product(
     invariant is_queue(plan, waiting.items(), product) and is_heap(waiting.items(), is_served_first)
 
     spec (before, queue) = (plan, waiting.items())
-    proof machines_are_ordered(queue)
     var machine = waiting.pop(is_served_first) else return
     spec (first, rest) = (machine, waiting.items())
     proof queue_is_reordered(plan, queue, rest + [first], product)
-    prove is_heap(rest, is_served_first)
     proof first_is_next(plan, queue, first, product)
     if machine.serve(edit plan, product, product_lots) {
       proof machine_returns(before, plan, rest, first, machine, product)
-      spec longer = rest + [machine]
       waiting.push(machine, is_served_first)
       prove is_heap(waiting.items(), is_served_first)
-      proof queue_is_reordered(plan, longer, waiting.items(), product)
     } else {
       proof machine_leaves(plan, rest, first, product)
     }

@@ -178,10 +178,6 @@ proof fn machine_leaves(plan: Plan, rest: [Machine], machine: Machine, product: 
   claim is_queue(plan, rest, product)
 }
 
-proof fn machines_are_ordered(machines: [Machine]) {
-  claim is_strict_weak_order(machines, is_served_first)
-}
-
 // Says whether the machine that has the slot `home` is the one to serve, whichever slot it uses.
 spec fn is_next(plan: Plan, home: Int) -> Bool {
   every at in 0..plan.refills.size {

@@ -85,6 +85,25 @@ test "names that differ only by capitals or zeros are different slots" {
     == "M2 A1,m2 A1,M02 A1,M2 a1,M2 A01"
 }
 
+test "a slot is still listed twice if its names only look the same" {
+  again = each("Cafe\u{301},A1", "Café,A1\u{200b}")
+  expect slots_mistake("Café,A1,Cola,9,1,0\n{again},Cola,9,1,0")
+    == "3: slot A1 of Café is already on line 2"
+}
+
+test "stock rows are added up if their products only look the same" {
+  rows = "Diet Cola,2,2027-01-09\nDiet\u{a0}Cola,50,2027-01-09"
+  expect read_stock(stock_header + rows) == [Lot { ..cola_lot(52, 3), product: "Diet Cola" }]
+}
+
+test "a column is found if its name ends in a no-break space" {
+  expect read_stock("product\u{a0},quantity,expires\nCola,12,2027-01-09") == [cola_lot(12, 3)]
+}
+
+test "a name that shows nothing is blank" {
+  expect slots_mistake("\u{200b},A1,Cola,9,1,0") == "2: machine is blank"
+}
+
 test "a number that's malformed or out of range is refused" {
   sales = each("", ".", "-1", "-0.0000001", "1.0000000x", "1.0000000e3", "NaN", "1000001", "1.2.3")
   expect slots_mistake("Gym,A1,Cola,10,{sales},3")

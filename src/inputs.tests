@@ -1,3 +1,4 @@
+import unicode
 import ./samples { cola_lot, cola_slot, day }
 
 const slots_header = "machine,slot,product,capacity,daily_sales,contents\n"
@@ -102,6 +103,54 @@ test "a column is found if its name ends in a no-break space" {
 
 test "a name that shows nothing is blank" {
   expect slots_mistake("\u{200b},A1,Cola,9,1,0") == "2: machine is blank"
+}
+
+// These have a space in and around every kind of cell, and an empty row.
+const spaced_slots = " machine ,slot,product,capacity,daily_sales,contents\n , \n"
+  + "Main Hall, A 1 ,Café au lait, 10 , 2.5 , 3 \n"
+
+const spaced_stock = "product, quantity ,expires\n , \n Café au lait , 12 , 2027-01-09 \n"
+
+fn expect_no_change(rewrite: fn(Str) -> Text) {
+  slot = Slot { ..cola_slot("Main Hall", 10, 2.5, 3, "A 1"), product: "Café au lait" }
+  expect read_slots(rewrite(spaced_slots)) == [slot]
+  expect read_stock(rewrite(spaced_stock)) == [Lot { ..cola_lot(12, 3), product: "Café au lait" }]
+}
+
+// Returns all of Unicode's characters with this property, except those that a name is refused for.
+fn chars_with(property: Str) -> List<Char> {
+  ranges = unicode.property_ranges(property) else panic("that's a property")
+  var found = List<Char>()
+  for range in ranges.chunks(2) {
+    for code in range[0]..=range[1] {
+      if Char.of(u32(code)) is some(c) and not c.is_unsafe_to_print() { found.push(c) }
+    }
+  }
+
+  expect found.size > 0
+  found
+}
+
+test "an invisible character changes nothing, wherever it is" {
+  for invisible in chars_with("Default_Ignorable_Code_Point") {
+    expect_no_change(text => unicode.nfd(text).char_list().map(c => "{c}{invisible}").join(""))
+  }
+}
+
+test "every kind of space is read as a plain one" {
+  for space in chars_with("Space_Separator") {
+    expect_no_change(text => text.replace(" ", "{space}"))
+  }
+}
+
+test "a letter is the same whether its accent is joined to it or not, but not without it" {
+  for letter in chars_with(each("Latin", "Greek", "Cyrillic", "Hangul", "Katakana")) {
+    parts = unicode.nfd("{letter}")
+    if parts.char_count() == 1 { continue }
+    names: List<Text> = ["{letter}", parts, "{parts.char_list()[0]}"]
+    lots = read_stock(stock_header + names.map(name => "{name},1,2027-01-09\n").join(""))
+    expect lots.map(lot => Int(lot.quantity)) == [2, 1]
+  }
 }
 
 test "a number that's malformed or out of range is refused" {

@@ -27,8 +27,10 @@
   has already expired is passed over, and counts as out of stock.
 - The items in a slot with no sales aren't part of its machine's days of supply.
 - Daily sales are rounded down to six places.
-- Names lose the spaces around them, and are then compared exactly. One that's blank or has a
-  control character is refused.
+- A cell loses the spaces around it and its invisible characters, such as a zero-width space or a
+  joiner. Every kind of space is a plain one, and an accent is the same however it was typed. Names
+  are then compared exactly, and printed that way. One that's blank, or has a control character or
+  a mark of text direction, is refused.
 - Stock rows with the same product and date are added up, and refused if they pass a billion.
 - The first mistake in a file, such as contents above capacity, stops the run before any list is
   printed, and is reported with its line. Empty rows are skipped.

@@ -58,10 +58,7 @@ fn each_row(text: Str, columns: [Str], handle: fn(Row) fails Mistake) {
       }
 
       cells = Map.of(columns, column => {
-        (
-          copy column,
-          copy unicode.trim(reader.row[names.find(column) else panic("the header has it")]),
-        )
+        (copy column, as_seen(reader.row[names.find(column) else panic("the header has it")]))
       })
 
       handle(Row { line: reader.line, cells })
@@ -74,7 +71,7 @@ fn each_row(text: Str, columns: [Str], handle: fn(Row) fails Mistake) {
 // Returns the names of all of the file's columns, which have to include `columns`.
 fn read_header(edit reader: csv.Reader, columns: [Str]) -> List<Text> {
   var names = List<Text>()
-  if next_filled_row(edit reader) { names = reader.row.map(name => name.trim().lower_ascii()) }
+  if next_filled_row(edit reader) { names = reader.row.map(name => as_seen(name).lower_ascii()) }
   named = names.filter(name => not name.is_empty())
   if Set.of(named).size < named.size {
     fail csv.ParseError { line: reader.line, kind: :duplicate_column }
@@ -91,10 +88,29 @@ fn read_header(edit reader: csv.Reader, columns: [Str]) -> List<Text> {
 
 fn next_filled_row(edit reader: csv.Reader) -> Bool {
   while reader.next() {
-    if not reader.row.all(cell => cell.is_blank()) { return true }
+    if not reader.row.all(cell => as_seen(cell).is_empty()) { return true }
   }
 
   false
+}
+
+// Returns a cell as a person sees it, so that two which look the same are equal: with no invisible
+// characters, one kind of space and none at the ends, and one way to write each accented letter.
+fn as_seen(cell: Str) -> Text {
+  if cell.bytes.is_ascii() { return unicode.trim(cell) }  // This is only for speed.
+
+  var seen = ""
+  for c in cell.chars {
+    if c.is_unsafe_to_print() {
+      seen.push_char(c)  // `Row.name` refuses it.
+    } else if c.is_space() {
+      seen.push(' ')
+    } else if not unicode.is_default_ignorable(c) {
+      seen.push_char(c)
+    }
+  }
+
+  unicode.nfc(unicode.trim(seen))
 }
 
 fn Row.slot(self) -> Slot {

@@ -105,6 +105,12 @@ test "a name that shows nothing is blank" {
   expect slots_mistake("\u{200b},A1,Cola,9,1,0") == "2: machine is blank"
 }
 
+test "a line break or a change of direction is refused in a name that has accents too" {
+  unsafe = each("\t", "\u{85}", "\u{2028}", "\u{200e}", "\u{202e}")
+  expect slots_mistake("Café{unsafe}2,A1,Cola,9,1,0")
+    == "2: machine has a line break or another control character"
+}
+
 // These have a space in and around every kind of cell, and an empty row.
 const spaced_slots = " machine ,slot,product,capacity,daily_sales,contents\n , \n"
   + "Main Hall, A 1 ,Café au lait, 10 , 2.5 , 3 \n"

@@ -2,10 +2,12 @@
 # The time to plan a route shouldn't depend much on how many dates the stock file has.
 set -eu
 
-# 500 machines of 60 slots, with room for 600,000 items of one product.
+# 500 machines of 60 slots, with room for 600,000 items of one product. A new item waits at least
+# 14 years in them, so that many dates can be too short.
 awk 'BEGIN {
   print "machine,slot,product,capacity,daily_sales,contents"
-  for (m = 0; m < 500; m++) for (s = 0; s < 60; s++) printf "M%d,A%d,Cola,21,1.%d,1\n", m, s, m % 10
+  for (m = 0; m < 500; m++) for (s = 0; s < 60; s++)
+    printf "M%d,A%d,Cola,10020,1.%d,10000\n", m, s, m % 10
 }' > slots.csv
 
 # Prints a stock row with the quantity $3 for 28 days of each month, from the year $1 to $2.
@@ -34,5 +36,10 @@ expect_quick() {
   [ "$taken" -le $((usual * 5 + 500)) ] || { echo "  that's too slow"; exit_code=1; }
 }
 
+# These are the ways that a date can be of no use to a slot: too old, empty or used up by others.
 expect_quick "stock that has expired" 2017 2026 1
+expect_quick "stock that would expire first" 2027 2036 1
+expect_quick "expired dates with none left" 1987 2026 0
+expect_quick "good dates with none left" 2060 2099 0
+expect_quick "dates that run out along the way" 2060 2099 40
 exit $exit_code

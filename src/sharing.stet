@@ -155,6 +155,7 @@ fn share_product(
     if sells(plan, at, product) { fairness.is_done(plan, at) }
   }
 
+  var in_stock = product_lots.filter(lot => plan.left[lot] > 0)
   machines = machines_for(plan, product, product_slots)
   var waiting = Heap.of(machines, is_served_first)
   loop {
@@ -162,13 +163,14 @@ fn share_product(
       and keeps_rules(plan)
       and stays_done(old plan, plan)
     invariant is_queue(plan, waiting.items(), product) and is_heap(waiting.items(), is_served_first)
+    invariant is_stock_of(plan, product, in_stock)
 
     spec (before, queue) = (plan, waiting.items())
     var machine = waiting.pop(is_served_first) else return
     spec (first, rest) = (machine, waiting.items())
     proof queue_is_reordered(plan, queue, rest + [first], product)
     proof first_is_next(plan, queue, first, product)
-    if machine.serve(edit plan, product, product_lots) {
+    if machine.serve(edit plan, product, edit in_stock) {
       proof machine_returns(before, plan, rest, first, machine, product)
       waiting.push(machine, is_served_first)
       prove is_heap(waiting.items(), is_served_first)
@@ -262,11 +264,12 @@ fn Machine.serve(
   edit self,
   edit plan: Plan,
   product: ProofOnly<Text>,
-  product_lots: [Size],
+  edit in_stock: List<Size>,
 ) -> Bool {
-  proved require is_current(plan, self, product) and are_lots_of(plan, product, product_lots)
+  proved require is_current(plan, self, product) and is_stock_of(plan, product, in_stock)
   proved require keeps_rules(plan) and is_next(plan, @supply.at)
   claim keeps_rules(plan) and @supply.at == old @supply.at
+  claim is_stock_of(plan, product, in_stock)
   claim if result {
     is_current(plan, self, product) and changes_only(old plan, plan, @supply.at)
   } else {
@@ -280,13 +283,11 @@ fn Machine.serve(
   prove is_heap(rest, goes_first)
   proof open_slots_are_reordered(plan, @supply.at, (old @open_slots).items(), rest + [first])
   proof first_runs_out_first(plan, @supply.at, (old @open_slots).items(), first)
-  lot = product_lots.first_where(each_lot => plan.can_pack(at, each_lot)) else {
+  lot = pack_oldest(edit plan, at, product, edit in_stock) else {
     proof fairness.peers_are_done(plan, at)
     return false
   }
 
-  prove fairness.is_oldest_for(plan, at, lot)
-  plan.pack(at, lot)
   proof item_keeps_rules(old plan, plan, @supply.at, at, lot)
   @supply.items += 1
   if plan.refills[at].has_room() {
@@ -301,4 +302,32 @@ fn Machine.serve(
   }
 
   true
+}
+
+// Packs the oldest item that would stay fresh in the slot `at`, and returns its lot. `in_stock` is
+// the product's lots that have items left, oldest first.
+fn pack_oldest(
+  edit plan: Plan,
+  at: Size,
+  product: ProofOnly<Text>,
+  edit in_stock: List<Size>,
+) -> Size? {
+  proved require sells(plan, at, product) and plan.refills[at].has_room()
+  proved require is_stock_of(plan, product, in_stock)
+  claim is_stock_of(plan, product, in_stock)
+  claim if result is some(lot) {
+    fairness.is_oldest_for(old plan, at, lot) and plans.adds_one(old plan, plan, at, lot)
+  } else {
+    identical(plan, old plan) and fairness.is_done(plan, at)
+  }
+
+  prove every lot in in_stock { plan.can_pack(at, lot) == fairness.could_take(plan, at, lot) }
+  proof newer_lots_suit_too(plan, at, product, in_stock)
+  prove in_stock.is_partitioned(lot => not plan.can_pack(at, lot))
+  too_old = in_stock.partition_point(lot => not plan.can_pack(at, lot))
+  oldest = try in_stock.get(too_old)
+  plan.pack(at, oldest)
+  if plan.left[oldest] == 0 { in_stock.remove(too_old) }
+  proof stock_stays_listed(old plan, plan, at, product, old in_stock, in_stock, too_old)
+  oldest
 }

@@ -29,17 +29,32 @@ spec fn are_slots_of(plan: Plan, product: Str, list: [Size]) -> Bool {
     }
 }
 
-// Says whether `list` has each lot of the product, oldest first.
+// Says whether `list` has each lot of the product, once and oldest first.
 spec fn are_lots_of(plan: Plan, product: Str, list: [Size]) -> Bool {
-  (every lot in list { lot < plan.lots.size })
-    and (every lot in 0..plan.lots.size {
+  is_oldest_first(plan, list)
+    and (every lot in list { lot < plan.lots.size and plan.lots[lot].product == product })
+    and every lot in 0..plan.lots.size {
       if plan.lots[lot].product == product { list.has(lot) }
-    })
-    and every later in 0..list.size {
-      every earlier in 0..later {
-        fairness.days_left(plan, list[earlier]) <= fairness.days_left(plan, list[later])
-      }
     }
+}
+
+// Says the same of the lots that have items left.
+spec fn is_stock_of(plan: Plan, product: Str, list: [Size]) -> Bool {
+  is_oldest_first(plan, list)
+    and (every lot in list {
+      lot < plan.lots.size and plan.lots[lot].product == product and plan.left[lot] > 0
+    })
+    and every lot in 0..plan.lots.size {
+      if plan.lots[lot].product == product and plan.left[lot] > 0 { list.has(lot) }
+    }
+}
+
+spec fn is_oldest_first(plan: Plan, lots: [Size]) -> Bool {
+  is_rising(lots) and every later in 0..lots.size {
+    every earlier in 0..later {
+      fairness.days_left(plan, lots[earlier]) <= fairness.days_left(plan, lots[later])
+    }
+  }
 }
 
 // Says whether `list` has each of one machine's slots that sell the product, once.
@@ -125,6 +140,33 @@ spec fn stays_done(before: Plan, after: Plan) -> Bool {
   every at in 0..before.refills.size {
     if fairness.is_done(before, at) { fairness.is_done(after, at) }
   }
+}
+
+// The lots that are too old for a slot come before the rest, so a binary search can find the first.
+proof fn newer_lots_suit_too(plan: Plan, at: Int, product: Str, in_stock: [Size]) {
+  require is_stock_of(plan, product, in_stock) and sells(plan, at, product)
+  claim every later in 0..in_stock.size {
+    every earlier in 0..later {
+      if fairness.could_take(plan, at, in_stock[earlier]) {
+        fairness.could_take(plan, at, in_stock[later])
+      }
+    }
+  }
+}
+
+proof fn stock_stays_listed(
+  before: Plan,
+  after: Plan,
+  at: Int,
+  product: Str,
+  was: [Size],
+  now: [Size],
+  used: Int,
+) {
+  require is_stock_of(before, product, was) and 0 <= used < was.size
+  require plans.adds_one(before, after, at, was[used])
+  require now == if after.left[was[used]] == 0 { was[..used] + was[used + 1..] } else { was }
+  claim is_stock_of(after, product, now)
 }
 
 proof fn slots_are_ordered(supplies: [Supply]) { claim is_strict_weak_order(supplies, goes_first) }

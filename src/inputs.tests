@@ -33,12 +33,16 @@ test "an empty row is skipped, however many cells it has and wherever it is" {
     == "3: a row has a different number of cells than the header"
 }
 
-test "two columns can't have the same name, unless it's blank" {
-  expect read_stock(
-    "product,quantity,expires,{each("quantity", " Quantity", "note,note")}"
-  ) fails Mistake { line: 1, message: "two columns have the same name" }
+test "a column that's read can't be there twice" {
+  expect read_stock("product,quantity,expires,{each("quantity", " Quantity")}") fails Mistake {
+    line: 1,
+    message: "two columns have the same name",
+  }
+}
 
-  expect read_stock("product,,quantity,expires,\nCola,a,12,2027-01-09,b") == [cola_lot(12, 3)]
+test "other columns are ignored, even if they have the same name or none" {
+  header = each("product,Note,quantity,expires,Note", "product,,quantity,expires,")
+  expect read_stock("{header}\nCola,a,12,2027-01-09,b") == [cola_lot(12, 3)]
 }
 
 test "rows of one product and date are added up" {

@@ -45,6 +45,30 @@ test "other columns are ignored, even if they have the same name or none" {
   expect read_stock("{header}\nCola,a,12,2027-01-09,b") == [cola_lot(12, 3)]
 }
 
+// There are few names, so that they repeat.
+table OtherColumn | heading: Str {
+  blank           | ""
+  note            | "note"
+  capital         | " Note"
+  similar         | "quantity sold"
+  of_slots        | "capacity"
+}
+
+test "no other columns change what's read" (others: List<(OtherColumn, u8, Text)>) {
+  var header: List<Text> = ["product", "quantity", "expires"]
+  var row: List<Text> = ["Cola", "12", "2027-01-09"]
+  for (column, position, cell) in others {
+    at = Int(position) % (header.size + 1)
+    header.insert(at, column.heading)
+    row.insert(at, cell)
+  }
+
+  var file = csv.Writer.for_programs(',')
+  file.write_row(header)
+  file.write_row(row)
+  expect read_stock(file.take_text()) == [cola_lot(12, 3)]
+}
+
 test "rows of one product and date are added up" {
   rows = "Cola,2,2027-01-09\nCola,5,2027-01-10\nChips,1,2027-01-09\nCola,4,2027-01-09"
   expect read_stock(stock_header + rows)

@@ -68,12 +68,11 @@ fn each_row(text: Str, columns: [Str], handle: fn(Row) fails Mistake) {
   }
 }
 
-// Returns the names of all of the file's columns, which have to include `columns`.
+// Returns the names of all of the file's columns, which have to include each of `columns` once.
 fn read_header(edit reader: csv.Reader, columns: [Str]) -> List<Text> {
   var names = List<Text>()
   if next_filled_row(edit reader) { names = reader.row.map(name => as_seen(name).lower_ascii()) }
-  named = names.filter(name => not name.is_empty())
-  if Set.of(named).size < named.size {
+  if columns.any(column => names.count(name => name == column) > 1) {
     fail csv.ParseError { line: reader.line, kind: :duplicate_column }
   }
 

@@ -59,6 +59,10 @@ fn main() -> u8 {
     after run(_) returned _ { io.write_stdout returned _ }
   }
 
+  // It follows the command line, and only reports success with no lists if that asked for help.
+  claim before run(given) { last cli.read<Options> returned asked and given == asked }
+  claim if result == 0 { io.write_stdout returned _ or cli.report returned 0 }
+
   options = cli.read<Options>("totes") catch e { return cli.report(e) }
   text = run(options) catch e {
     return io.report(2, "totes: {system.unquoted_line(e.message)}")

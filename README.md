@@ -60,7 +60,8 @@ ignored. Counts are whole numbers from 0 to a billion.
 
 ## What's proved, and what's tested
 The proofs start from the slots and the stock as they were read, and end at the rows of the printed
-lists. They cover every run that finishes. That it does finish, without a panic, is only tested.
+lists. They cover every run that prints lists. That good files do get lists, without a refusal or a
+panic, is only tested.
 
 Proved, that the plan is safe (src/plans.stet):
 - Each packed item is its slot's product, and reaches the front in date, by the rule above.
@@ -68,8 +69,9 @@ Proved, that the plan is safe (src/plans.stet):
 - Each item in stock is either packed once or left in the warehouse.
 
 Proved, that it's shared well (`share` in src/sharing.stet, with the rules in src/fairness.stet):
-- No packed item could be moved to a machine with fewer days of supply than its own would have
-  without it, unless room or freshness rules that out. The same goes for a machine's slots.
+- No packed item could be moved to the back of a slot in a machine with fewer days of supply than
+  its own would have without it, unless room or freshness rules that out. The same goes for a
+  machine's slots.
 - No machine that sells a product and has room is left with none, while another is packed to hold
   more than one. A slot with no sales gets nothing.
 - Nothing that's left in the warehouse could go in a slot that sells, or take the place of a newer
@@ -85,12 +87,15 @@ Proved, that the lists are the plan (src/lists.stet and src/main.stet):
   once, as they were made. No slot is planned twice.
 
 Only tested:
-- That no exchange of several items and dates at once would be fairer. src/model.tests compares the
-  plan with every other way to pack thousands of small routes.
+- That it wouldn't be fairer to move an item in ahead of another slot's new items, or to exchange
+  several at once. src/model.tests compares the plan with every other way to pack thousands of
+  small routes.
 - Who wins a tie, the order of names such as A2 and A10, and which day is today.
-- Reading the files' cells, adding up the stock's rows, and refusing a mistake.
+- Reading the files' cells, treating names that look the same as one, adding up the stock's rows,
+  and refusing a mistake.
 - Laying the rows out as a table, and the lines under "Not full after loading", including which
   reason each slot is given.
 
 test/large.sh checks the printed lists for 5,000 machines of 60 slots against all six rules in
-NOTES.md. Planning those takes about 2 seconds.
+NOTES.md. Planning those takes about 2 seconds. The time grows with the number of items packed, and
+test/dates.sh checks that thousands of dates in the stock file add little to it.

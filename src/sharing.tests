@@ -60,6 +60,16 @@ test "long dates are saved for the machine that needs them" {
   expect loaded(all_slots, [cola_lot(2, 30), cola_lot(2, 1)]) == [[1, 1], [30, 30]]
 }
 
+// The claims only look at the back of a slot, so they'd also allow [[], [0], [30]].
+test "a short date goes to the machine that needs it, ahead of a long one" {
+  all_slots = [
+    cola_slot("Gym", 10, 1, contents: 10),
+    cola_slot("Gym", 1, 1, name: "A2"),
+    cola_slot("Lab", 5, 1),
+  ]
+  expect loaded(all_slots, [cola_lot(1, 0), cola_lot(1, 30)]) == [[], [], [0, 30]]
+}
+
 test "a tie goes to the faster seller, and then to the earlier name" {
   expect counts([cola_slot("A", 5, 1), cola_slot("B", 5, 2)], [cola_lot(1)]) == [0, 1]
   expect counts([cola_slot("M10", 5, 1), cola_slot("M9", 5, 1)], [cola_lot(1)]) == [1, 0]

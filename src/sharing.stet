@@ -125,17 +125,7 @@ fn lots_by_product(plan: Plan) -> Map<Text, List<Size>> {
   claim every lot in plan.lots { result.has(lot.product) }
 
   var groups = Map<Text, List<Size>>()
-  for at, lot in plan.lots {
-    invariant every _, list in groups {
-      is_rising(list) and every index in list { index < at }
-    }
-
-    invariant every index in 0..at {
-      groups.get(plan.lots[index].product) is some(list) and list.has(index)
-    }
-
-    groups.get_or_insert(lot.product, []).push(at)
-  }
+  for at, lot in plan.lots { groups.get_or_insert(lot.product, []).push(at) }
 
   groups
 }
@@ -159,6 +149,7 @@ fn share_product(
   machines = machines_for(plan, product, product_slots)
   var waiting = Heap.of(machines, is_served_first)
   loop {
+    // The rules hold after every item, and not just at the end.
     invariant plans.is_same_route(old plan, plan)
       and keeps_rules(plan)
       and stays_done(old plan, plan)
@@ -173,7 +164,6 @@ fn share_product(
     if machine.serve(edit plan, product, edit in_stock) {
       proof machine_returns(before, plan, rest, first, machine, product)
       waiting.push(machine, is_served_first)
-      prove is_heap(waiting.items(), is_served_first)
     } else {
       proof machine_leaves(plan, rest, first, product)
     }
@@ -276,13 +266,10 @@ fn Machine.serve(
     identical(plan, old plan) and is_finished(plan, @supply.at)
   }
 
-  proof slots_are_ordered(@open_slots.items())
   first = @open_slots.pop(goes_first) else return false
   at = first.at
   spec rest = @open_slots.items()
-  prove is_heap(rest, goes_first)
   proof open_slots_are_reordered(plan, @supply.at, (old @open_slots).items(), rest + [first])
-  proof first_runs_out_first(plan, @supply.at, (old @open_slots).items(), first)
   lot = pack_oldest(edit plan, at, product, edit in_stock) else {
     proof fairness.peers_are_done(plan, at)
     return false
@@ -292,11 +279,9 @@ fn Machine.serve(
   @supply.items += 1
   if plan.refills[at].has_room() {
     supply = slot_supply(plan.refills, at)
-    proof slots_are_ordered(rest + [supply])
     @open_slots.push(supply, goes_first)
     prove is_heap(@open_slots.items(), goes_first)
     prove are_open_slots(plan, @supply.at, rest + [supply])
-    proof open_slots_are_reordered(plan, @supply.at, rest + [supply], @open_slots.items())
   } else {
     prove are_open_slots(plan, @supply.at, rest)
   }

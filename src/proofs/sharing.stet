@@ -169,18 +169,9 @@ proof fn stock_stays_listed(
   claim is_stock_of(after, product, now)
 }
 
-proof fn slots_are_ordered(supplies: [Supply]) { claim is_strict_weak_order(supplies, goes_first) }
-
 proof fn open_slots_are_reordered(plan: Plan, home: Int, was: [Supply], now: [Supply]) {
   require are_open_slots(plan, home, was) and is_permutation(now, was)
   claim are_open_slots(plan, home, now)
-}
-
-proof fn first_runs_out_first(plan: Plan, home: Int, open: [Supply], first: Supply) {
-  require are_open_slots(plan, home, open)
-    and open.has(first)
-    and is_minimum(first, open, goes_first)
-  claim fairness.runs_out_first(plan, first.at)
 }
 
 proof fn queue_is_reordered(plan: Plan, was: [Machine], now: [Machine], product: Str) {

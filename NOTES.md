@@ -8,6 +8,13 @@
   as a count with no dates, so a driver who throws some out leaves a shorter line than was planned.
 - **Whose days of supply are evened out?** The spec says machines, so two slots of one product in
   one machine count together, even if one is full and the other is empty.
+- **Should an empty machine come first, however slowly it sells?** It does. The last item goes to an
+  empty one that sells 0.01 a day, and lasts 100 days there, while a busy one has an hour's supply.
+- **Are `Cola` and `cola` one name?** They're two. So a slot that's listed as both A1 and a1 is
+  packed twice, and `Cola` can be "out of stock" while `cola` stays in the warehouse, unreported.
+- **Should input that's valid but suspicious be refused?** It's trusted. A `--date` in the past
+  packs stock that has expired since, a stock row that's pasted twice counts twice, and a file
+  that's cut short inside its last number is read with the smaller one.
 
 ## Rules that must always hold
 1. No packed item is expected to expire before it reaches the front of its slot, counting what's

@@ -13,6 +13,13 @@ fn refused(message: Str) -> CommandResult {
   CommandResult { exit_code: 2, stderr: "totes: {message}\n" }
 }
 
+// Runs the tool on two files that have these rows below their headers.
+fn run_on(slot_rows: [Text], stock_rows: [Text]) -> CommandResult {
+  write_file("slots", "machine,slot,product,capacity,daily_sales,contents\n" + slot_rows.join("\n"))
+  write_file("stock", "product,quantity,expires\n" + stock_rows.join("\n"))
+  run_command("slots stock --date 2027-01-06")
+}
+
 test "the example in the README" with scenarios {
   expected = """
     == Gym: 25 items for 2027-01-06 ==
@@ -68,5 +75,14 @@ test "lists that can't be written end the tool with 3" with scenarios {
     process = start_command("slots stock")
     process.close_output()
     expect process.wait_for_exit(1m) == 3
+  })
+}
+
+test "a slot that's listed again with other capitals is refused, in that spelling" with scenarios {
+  with_tool(() => {
+    expect run_on(["Gym,A1,Cola,10,2,0", "Gym,a1,Cola,10,2,0"], ["Cola,50,2027-09-01"])
+      == refused("slots:3: slot a1 of Gym is already on line 2")
+    expect run_on(["Café,A1,Cola,10,2,0", "CAFÉ,A1,Gum,10,2,0"], ["Cola,50,2027-09-01"])
+      == refused("slots:3: slot A1 of CAFÉ is already on line 2")
   })
 }

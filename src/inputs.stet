@@ -10,8 +10,8 @@ pub data Mistake { line: Int, message: Text }
 
 // Reads a file with the columns machine, slot, product, capacity, daily_sales and contents.
 pub fn read_slots(text: Str) -> List<Slot> {
-  // No slot is listed twice, so none can be filled twice.
-  claim if succeeds { result.all_distinct(slot => (slot.machine, slot.name)) }
+  // No slot is listed twice, in any capitals, so none can be filled twice.
+  claim if succeeds { result.all_distinct(slot => slot.place()) }
 
   var found = List<Slot>(), first_lines = Map<(Text, Text), Int>()
   columns = ["machine", "slot", "product", "capacity", "daily_sales", "contents"]

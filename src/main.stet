@@ -19,6 +19,9 @@ Options is cli.Cli { slots as "SLOTS", stock as "STOCK", date as "--date DATE" }
 
 data BadInput { message: Text }
 
+// No slot is planned twice, whatever capitals its rows use.
+claim before sharing.share(all_slots, _, _) { all_slots.all_distinct(slot => slot.place()) }
+
 fn read_file<T: Owned>(file: cli.File, parse: fn(Str) -> T fails inputs.Mistake) -> T {
   text = io.read_text(file.path()) catch e { fail BadInput { message: e.unquoted() } }
   parse(text) catch e {

@@ -1,6 +1,23 @@
-// The order of machines and slots.
+// Which names are one name, and the order of machines and slots.
+import unicode
 
 const digits = ascii_set("0123456789")
+
+// This is the accent under the Greek ᾳ. Unicode folds it to a letter, which would make ᾳ match αι.
+const iota_below: Char = '\u{345}'
+
+// Returns a key that two names share if they differ only by capitals, letter for letter.
+pub fn caseless(name: Str) -> Text {
+  if name.bytes.is_ascii() { return name.lower_ascii() }  // This is only for speed.
+
+  // Accents are taken apart first, since some are joined to the small letter alone, as in ǰ.
+  var key = ""
+  for c in unicode.nfd(name).chars {
+    key.push_char(if c == iota_below { c } else { unicode.fold_char(c) })
+  }
+
+  key
+}
 
 // Some words and the number after them. The number has no zeros in front, so a longer one is
 // larger.
@@ -34,6 +51,51 @@ pub fn sort_key(name: Str) -> (List<Part>, Text) {
   }
 
   (parts, name)
+}
+
+test "capitals don't count, in any alphabet" {
+  (a, b) = each(
+    ("Diet Cola", "dIET cOLA"),
+    ("Éclair", "éCLAIR"),
+    ("Квас", "КВАС"),
+    ("χυμός", "ΧΥΜΌΣ"),
+    ("Süß", "SÜẞ"),
+    ("ǰ", "J\u{30c}"),
+    ("ᾳ", "ᾼ"),
+  )
+  expect caseless(a) == caseless(b)
+}
+
+test "any other difference makes two names" {
+  (a, b) = each(
+    ("A1", "A01"),
+    ("Cafe", "Café"),
+    ("Diet Cola", "DietCola"),
+    ("ß", "ss"),
+    ("ß", "SS"),
+    ("ﬁ", "fi"),
+    ("ᾳ", "αι"),
+    ("ı", "i"),
+    ("İ", "I"),
+    ("A2", "A²"),
+  )
+  expect caseless(a) != caseless(b)
+}
+
+test "each letter matches its capital and its small form, with or without an accent" {
+  accent = each("", "\u{301}", "\u{307}", "\u{30c}", "\u{342}", "\u{345}")
+  ranges = unicode.category_ranges(each("Lu", "Ll", "Lt")) else panic("that's a category")
+  for range in ranges.chunks(2) {
+    for code in range[0]..=range[1] {
+      letter = Char.of(u32(code)) else panic("that's a letter")
+      keys = [letter, unicode.upper_char(letter), unicode.lower_char(letter)].map(
+        c => caseless(unicode.nfc("{c}{accent}"))
+      )
+
+      // Turkish pairs these two with I and i, which other languages pair with each other.
+      expect Set.of(keys).size == if letter is 'ı' | 'İ' { 2 } else { 1 }
+    }
+  }
 }
 
 test "names are sorted as people count" {

@@ -1,5 +1,6 @@
 // A machine's slot, and the rule for what stays fresh in it.
 import time { Date }
+import ./names { caseless }
 
 // The two limits are part of the file layout. They keep the planner's arithmetic exact.
 pub type Count = Int where 0 <= it <= 1_000_000_000
@@ -14,6 +15,9 @@ pub data Slot {
   daily_sales: DailySales,
   contents: Count,
 } where contents <= capacity
+
+// Two rows are about the same slot if they have the same place.
+pub fn Slot.place(self) -> (Text, Text) { (caseless(@machine), caseless(@name)) }
 
 pub fn Slot.sells(self) -> Bool { @daily_sales > 0 }
 

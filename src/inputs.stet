@@ -16,10 +16,10 @@ pub fn read_slots(text: Str) -> List<Slot> {
   var found = List<Slot>(), first_lines = Map<(Text, Text), Int>()
   columns = ["machine", "slot", "product", "capacity", "daily_sales", "contents"]
   each_row(text, columns, row => {
-    invariant every slot in found { first_lines.has((slot.machine, slot.name)) }
+    invariant every slot in found { first_lines.has(slot.place()) }
 
     slot = row.slot()
-    if first_lines.put((slot.machine, slot.name), row.line) is some(first_line) {
+    if first_lines.put(slot.place(), row.line) is some(first_line) {
       fail row.mistake("slot {slot.name} of {slot.machine} is already on line {first_line}")
     }
 

@@ -107,11 +107,16 @@ test "the largest counts and sales are accepted" {
   expect read_stock(stock_header + "Cola,1000000000,2027-01-09") == [cola_lot(1_000_000_000, 3)]
 }
 
-test "names that differ only by capitals or zeros are different slots" {
-  rows =
-    "M2,A1,Cola,9,1,0\nm2,A1,Cola,9,1,0\nM02,A1,Cola,9,1,0\nM2,a1,Cola,9,1,0\nM2,A01,Cola,9,1,0"
+test "names that differ only by zeros are different slots" {
+  rows = "M2,A1,Cola,9,1,0\nM02,A1,Cola,9,1,0\nM2,A01,Cola,9,1,0"
   expect read_slots(slots_header + rows).map(slot => "{slot.machine} {slot.name}").join(",")
-    == "M2 A1,m2 A1,M02 A1,M2 a1,M2 A01"
+    == "M2 A1,M02 A1,M2 A01"
+}
+
+test "names that differ only by capitals are the same slot" {
+  (machine, slot) = each(("m2", "A1"), ("M2", "a1"), ("m2", "a1"))
+  expect slots_mistake("M2,A1,Cola,9,1,0\n{machine},{slot},Cola,9,1,0")
+    == "3: slot {slot} of {machine} is already on line 2"
 }
 
 test "a slot is still listed twice if its names only look the same" {

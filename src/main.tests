@@ -86,3 +86,22 @@ test "a slot that's listed again with other capitals is refused, in that spellin
       == refused("slots:3: slot A1 of CAFÉ is already on line 2")
   })
 }
+
+test "a machine has one list and one share, whatever capitals its rows use" with scenarios {
+  expected = """
+    == Gym: 0 items for 2027-01-06 ==
+    Not full after loading:
+      A2  Cola  0 of 10  out of stock
+
+    == Lab: 4 items for 2027-01-06 ==
+    Slot  Product  Count  Expires
+    A1    Cola         4  2027-09-01
+    Not full after loading:
+      A1  Cola  4 of 10  out of stock
+
+    """
+  slot_rows: List<Text> = ["Gym,A1,Cola,10,1,10", "gym,A2,Cola,10,1,0", "Lab,A1,Cola,10,1,0"]
+  with_tool(() => {
+    expect run_on(slot_rows, ["Cola,4,2027-09-01"]) == CommandResult { stdout: expected }
+  })
+}

@@ -6,6 +6,7 @@ import time { Date }
 import zone
 import ./inputs
 import ./lists
+import ./names { caseless }
 import ./sharing
 
 // Prints a packing list for each vending machine, in loading order.
@@ -21,6 +22,15 @@ data BadInput { message: Text }
 
 // No slot is planned twice, whatever capitals its rows use.
 claim before sharing.share(all_slots, _, _) { all_slots.all_distinct(slot => slot.place()) }
+
+// The planner and the lists compare names exactly, so a machine has to reach them in one spelling.
+claim before sharing.share(all_slots, _, _) {
+  every a in all_slots {
+    every b in all_slots {
+      (a.machine == b.machine) == (caseless(a.machine) == caseless(b.machine))
+    }
+  }
+}
 
 fn read_file<T: Owned>(file: cli.File, parse: fn(Str) -> T fails inputs.Mistake) -> T {
   text = io.read_text(file.path()) catch e { fail BadInput { message: e.unquoted() } }

@@ -2,6 +2,7 @@
 import csv
 import time { Date }
 import unicode
+import ./names { caseless }
 import ./plans { Lot }
 import ./slots { Count, DailySales, Millionths, Slot }
 
@@ -11,15 +12,18 @@ pub data Mistake { line: Int, message: Text }
 // Reads a file with the columns machine, slot, product, capacity, daily_sales and contents.
 pub fn read_slots(text: Str) -> List<Slot> {
   // No slot is listed twice, in any capitals, so none can be filled twice.
-  claim if succeeds { result.all_distinct(slot => slot.place()) }
+  claim if succeeds { slots.are_listed_once(result) }
 
   var found = List<Slot>(), first_lines = Map<(Text, Text), Int>()
   columns = ["machine", "slot", "product", "capacity", "daily_sales", "contents"]
   each_row(text, columns, row => {
-    invariant every slot in found { first_lines.has(slot.place()) }
+    invariant every slot in found {
+      first_lines.has((caseless(slot.machine), caseless(slot.name)))
+    }
 
     slot = row.slot()
-    if first_lines.put(slot.place(), row.line) is some(first_line) {
+    place = (caseless(slot.machine), caseless(slot.name))
+    if first_lines.put(place, row.line) is some(first_line) {
       fail row.mistake("slot {slot.name} of {slot.machine} is already on line {first_line}")
     }
 

@@ -60,10 +60,10 @@ test "leftover stock counts through the day that it expires" {
     """
 }
 
-test "machines whose names differ only by capitals or zeros each get one list" {
-  (first, second) = each(("Gym", "gym"), ("M02", "M2"))
+test "machines whose names differ only by accents or zeros each get one list" {
+  (first, second) = each(("Cafe", "Café"), ("M02", "M2"))
   all_slots = [
-    cola_slot(second, 1, 1, name: "a1"),
+    cola_slot(second, 1, 1, name: "A01"),
     cola_slot(first, 1, 1, name: "A2"),
     cola_slot(second, 1, 1),
     cola_slot(first, 1, 1),
@@ -76,8 +76,8 @@ test "machines whose names differ only by capitals or zeros each get one list" {
 
     == {second}: 2 items for 2027-01-06 ==
     Slot  Product  Count  Expires
+    A01   Cola         1  2027-01-08
     A1    Cola         1  2027-01-08
-    a1    Cola         1  2027-01-08
 
     """
 }

@@ -8,6 +8,8 @@ import ./inputs
 import ./lists
 import ./names { caseless }
 import ./sharing
+import ./slots
+import ./spelling
 
 // Prints a packing list for each vending machine, in loading order.
 data Options {
@@ -21,7 +23,7 @@ Options is cli.Cli { slots as "SLOTS", stock as "STOCK", date as "--date DATE" }
 data BadInput { message: Text }
 
 // No slot is planned twice, whatever capitals its rows use.
-claim before sharing.share(all_slots, _, _) { all_slots.all_distinct(slot => slot.place()) }
+claim before sharing.share(all_slots, _, _) { slots.are_listed_once(all_slots) }
 
 // The planner and the lists compare names exactly, so a machine has to reach them in one spelling.
 claim before sharing.share(all_slots, _, _) {
@@ -53,7 +55,7 @@ fn run(options: Options) -> Text {
     last inputs.read_slots returned all_slots
       and last inputs.read_stock returned lots
       and last sharing.share(planned_slots, planned_lots, delivery) returned plan
-      and planned_slots == all_slots
+      and planned_slots == spelling.respell_slots(all_slots)
       and planned_lots == lots
       and (options.date is none or options.date == delivery)
       and result == lists.packing_lists(plan)
@@ -61,7 +63,8 @@ fn run(options: Options) -> Text {
 
   all_slots = read_file(options.slots, inputs.read_slots)
   lots = read_file(options.stock, inputs.read_stock)
-  lists.packing_lists(sharing.share(all_slots, lots, options.date else today()))
+  plan = sharing.share(spelling.respell_slots(all_slots), lots, options.date else today())
+  lists.packing_lists(plan)
 }
 
 fn main() -> u8 {

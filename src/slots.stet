@@ -16,8 +16,10 @@ pub data Slot {
   contents: Count,
 } where contents <= capacity
 
-// Two rows are about the same slot if they have the same place.
-pub fn Slot.place(self) -> (Text, Text) { (caseless(@machine), caseless(@name)) }
+// Says whether no slot is listed twice, in any capitals.
+pub spec fn are_listed_once(all_slots: [Slot]) -> Bool {
+  all_slots.all_distinct(slot => (caseless(slot.machine), caseless(slot.name)))
+}
 
 pub fn Slot.sells(self) -> Bool { @daily_sales > 0 }
 

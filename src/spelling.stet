@@ -1,0 +1,40 @@
+// Gives each machine one spelling: of those in the slots file, the first by character code.
+import ./names { caseless }
+import ./slots { Slot }
+
+// The spelling to use for each name, by its `caseless` key.
+type Spellings = Map<Text, Text>
+
+pub fn respell_slots(all_slots: [Slot]) -> List<Slot> {
+  // Each slot gets the first spelling of its machine, and nothing else changes.
+  claim result.size == all_slots.size
+  claim every at, slot in result {
+    slot == Slot { ..all_slots[at], machine: slot.machine }
+      and is_first_spelling(slot.machine, all_slots[at].machine, all_slots.map(it => it.machine))
+  }
+
+  machines = first_spellings(all_slots.map(slot => slot.machine))
+  all_slots.map(slot => Slot { ..slot, machine: respell(slot.machine, machines) })
+}
+
+// Says whether `chosen` is the first of the ways that `name` was typed.
+spec fn is_first_spelling(chosen: Str, name: Str, typed: [Text]) -> Bool {
+  typed.has(chosen) and caseless(chosen) == caseless(name) and every other in typed {
+    if caseless(other) == caseless(name) { chosen <= other }
+  }
+}
+
+fn first_spellings(typed: [Text]) -> Spellings {
+  claim every key, first in result { typed.has(first) and caseless(first) == key }
+  claim every name in typed { result.get(caseless(name)) is some(first) and first <= name }
+
+  var spellings = Map<Text, Text>()
+  for name in typed {
+    edit first = spellings.get_or_insert(caseless(name), name)
+    if name < first { first = name }
+  }
+
+  spellings
+}
+
+fn respell(name: Str, spellings: Spellings) -> Text { spellings.get(caseless(name)) else name }

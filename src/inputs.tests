@@ -77,6 +77,13 @@ test "rows of one product and date are added up" {
     == "3: the rows of Cola that expire 2027-01-09 add up to over a billion"
 }
 
+test "the limit of a billion covers a product's rows in any capitals" {
+  expect read_stock(stock_header + "Cola,999999999,2027-01-09\ncola,1,2027-01-09")
+    == [cola_lot(1_000_000_000, 3)]
+  expect stock_mistake("COLA,1000000000,2027-01-09\ncola,1,2027-01-09")
+    == "3: the rows of cola that expire 2027-01-09 add up to over a billion"
+}
+
 type Product = cola | chips
 type DaysLeft = Int where 0 <= it <= 2
 

@@ -105,3 +105,58 @@ test "a machine has one list and one share, whatever capitals its rows use" with
     expect run_on(slot_rows, ["Cola,4,2027-09-01"]) == CommandResult { stdout: expected }
   })
 }
+
+test "stock is used whatever its capitals" with scenarios {
+  slot_rows: List<Text> = ["Gym,A1,Cola,10,2,0"]
+  stock_rows: List<Text> = ["Cola,4,2027-09-01", "cola,50,2027-09-01"]
+  expected = """
+    == Gym: 10 items for 2027-01-06 ==
+    Slot  Product  Count  Expires
+    A1    Cola        10  2027-09-01
+
+    """
+  with_tool(() => {
+    expect run_on(slot_rows, stock_rows) == CommandResult { stdout: expected }
+  })
+}
+
+test "the lists use the slots file's first spelling, in any order of rows" with scenarios {
+  slot_rows: List<Text> = ["lab,B1,éclair,8,1,2", "Gym,A1,Éclair,8,2,0", "LAB,b2,Gum,5,1,5"]
+  stock_rows: List<Text> = ["ÉCLAIR,3,2027-01-07", "éclair,4,2027-01-20"]
+  expected = """
+    == Gym: 6 items for 2027-01-06 ==
+    Slot  Product  Count  Expires
+    A1    Éclair       3  2027-01-07
+    A1    Éclair       3  2027-01-20
+    Not full after loading:
+      A1  Éclair  6 of 8  out of stock
+
+    == LAB: 1 item for 2027-01-06 ==
+    Slot  Product  Count  Expires
+    B1    Éclair       1  2027-01-20
+    Not full after loading:
+      B1  Éclair  3 of 8  out of stock
+
+    """
+  with_tool(() => {
+    expect run_on(slot_rows, stock_rows) == CommandResult { stdout: expected }
+    expect run_on(slot_rows.reversed(), stock_rows.reversed()) == CommandResult { stdout: expected }
+  })
+}
+
+test "names that differ by more than capitals are still two" with scenarios {
+  slot_rows: List<Text> = ["Gym,A1,Café,4,1,0", "Gym,A01,Cafe,4,1,0", "Gym,A2,Süßes,4,1,0"]
+  stock_rows: List<Text> = ["CAFÉ,20,2027-09-01", "SÜSSES,20,2027-09-01"]
+  expected = """
+    == Gym: 4 items for 2027-01-06 ==
+    Slot  Product  Count  Expires
+    A1    Café         4  2027-09-01
+    Not full after loading:
+      A01  Cafe   0 of 4  not in the stock file
+      A2   Süßes  0 of 4  not in the stock file
+
+    """
+  with_tool(() => {
+    expect run_on(slot_rows, stock_rows) == CommandResult { stdout: expected }
+  })
+}

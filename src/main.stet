@@ -28,11 +28,20 @@ claim before sharing.share(all_slots, _, _) { slots.are_listed_once(all_slots) }
 // The planner and the lists compare names exactly, so a machine has to reach them in one spelling.
 claim before sharing.share(all_slots, _, _) {
   every a in all_slots {
-    every b in all_slots {
-      (a.machine == b.machine) == (caseless(a.machine) == caseless(b.machine))
-    }
+    every b in all_slots { are_consistent(a.machine, b.machine) }
   }
 }
+
+// So does a product, in the slots and in the stock that could fill them.
+claim before sharing.share(all_slots, lots, _) {
+  every a in all_slots {
+    (every b in all_slots { are_consistent(a.product, b.product) })
+      and every lot in lots { are_consistent(a.product, lot.product) }
+  }
+}
+
+// Says whether comparing two names exactly gives the right answer.
+spec fn are_consistent(a: Str, b: Str) -> Bool { (a == b) == (caseless(a) == caseless(b)) }
 
 fn read_file<T: Owned>(file: cli.File, parse: fn(Str) -> T fails inputs.Mistake) -> T {
   text = io.read_text(file.path()) catch e { fail BadInput { message: e.unquoted() } }

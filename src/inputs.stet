@@ -33,14 +33,15 @@ pub fn read_slots(text: Str) -> List<Slot> {
   found
 }
 
-// Reads a file with the columns product, quantity and expires. Rows that have the same product and
-// date make one lot.
+// Reads a file with the columns product, quantity and expires. Rows that have the same product, in
+// any capitals, and the same date make one lot.
 pub fn read_stock(text: Str) -> List<Lot> {
   var lots = Map<(Text, Date), Lot>()
   each_row(text, ["product", "quantity", "expires"], row => {
     product = row.name("product")
     expires = row.date("expires")
-    edit lot = lots.get_or_insert((product, expires), Lot { product, expires, quantity: 0 })
+    key = (caseless(product), expires)
+    edit lot = lots.get_or_insert(key, Lot { product, expires, quantity: 0 })
     lot.quantity = Count.of(lot.quantity + row.count("quantity"))
       else fail row.mistake("the rows of {product} that expire {expires} add up to over a billion")
   })

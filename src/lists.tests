@@ -32,7 +32,7 @@ test "a machine that gets nothing still has a list, which says why" {
     cola_slot("Gym", 10, 0),
     cola_slot("Gym", 10, 1, contents: 5, name: "A2"),
     Slot { ..cola_slot("Gym", 8, 1, name: "A3"), product: "Milk" },
-    Slot { ..cola_slot("Gym", 8, 1, name: "A4"), product: "cola" },
+    Slot { ..cola_slot("Gym", 8, 1, name: "A4"), product: "Kola" },
     cola_slot("Lab", 5, 1, contents: 5),
   ]
   lots = [cola_lot(9, 4), cola_lot(0, 30), Lot { ..cola_lot(9, -1), product: "Milk" }]
@@ -42,7 +42,7 @@ test "a machine that gets nothing still has a list, which says why" {
       A1  Cola  0 of 10  no sales
       A2  Cola  5 of 10  what's left would expire first
       A3  Milk   0 of 8  out of stock
-      A4  cola   0 of 8  not in the stock file
+      A4  Kola   0 of 8  not in the stock file
 
     == Lab: 0 items for 2027-01-06 ==
 

@@ -65,14 +65,18 @@ fn run(options: Options) -> Text {
       and last inputs.read_stock returned lots
       and last sharing.share(planned_slots, planned_lots, delivery) returned plan
       and planned_slots == spelling.respell_slots(all_slots)
-      and planned_lots == lots
+      and planned_lots == spelling.respell_lots(lots, all_slots)
       and (options.date is none or options.date == delivery)
       and result == lists.packing_lists(plan)
   }
 
   all_slots = read_file(options.slots, inputs.read_slots)
   lots = read_file(options.stock, inputs.read_stock)
-  plan = sharing.share(spelling.respell_slots(all_slots), lots, options.date else today())
+  plan = sharing.share(
+    spelling.respell_slots(all_slots),
+    spelling.respell_lots(lots, all_slots),
+    options.date else today(),
+  )
   lists.packing_lists(plan)
 }
 

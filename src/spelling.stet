@@ -1,20 +1,43 @@
-// Gives each machine one spelling: of those in the slots file, the first by character code.
+// Gives each machine and product one spelling: the slots file's first by character code.
 import ./names { caseless }
+import ./plans { Lot }
 import ./slots { Slot }
 
 // The spelling to use for each name, by its `caseless` key.
 type Spellings = Map<Text, Text>
 
 pub fn respell_slots(all_slots: [Slot]) -> List<Slot> {
-  // Each slot gets the first spelling of its machine, and nothing else changes.
+  // Each slot gets the first spellings of its machine and its product, and nothing else changes.
   claim result.size == all_slots.size
   claim every at, slot in result {
-    slot == Slot { ..all_slots[at], machine: slot.machine }
+    slot == Slot { ..all_slots[at], machine: slot.machine, product: slot.product }
       and is_first_spelling(slot.machine, all_slots[at].machine, all_slots.map(it => it.machine))
+      and is_first_spelling(slot.product, all_slots[at].product, all_slots.map(it => it.product))
   }
 
   machines = first_spellings(all_slots.map(slot => slot.machine))
-  all_slots.map(slot => Slot { ..slot, machine: respell(slot.machine, machines) })
+  products = first_spellings(all_slots.map(slot => slot.product))
+  all_slots.map(slot => Slot {
+    ..slot,
+    machine: respell(slot.machine, machines),
+    product: respell(slot.product, products),
+  })
+}
+
+pub fn respell_lots(lots: [Lot], all_slots: [Slot]) -> List<Lot> {
+  // Each lot gets the slots' spelling of its product, if they have one, and nothing else changes.
+  claim result.size == lots.size
+  claim every at, lot in result {
+    if any slot in all_slots { caseless(slot.product) == caseless(lots[at].product) } {
+      lot == Lot { ..lots[at], product: lot.product }
+        and is_first_spelling(lot.product, lots[at].product, all_slots.map(it => it.product))
+    } else {
+      lot == lots[at]
+    }
+  }
+
+  products = first_spellings(all_slots.map(slot => slot.product))
+  lots.map(lot => Lot { ..lot, product: respell(lot.product, products) })
 }
 
 // Says whether `chosen` is the first of the ways that `name` was typed.

@@ -269,3 +269,23 @@ test "capitals only choose the spelling, and the order of rows nothing" (seed: u
     expect route.run() == outcome
   })
 }
+
+test "several spaces in a name count as one, and print as one" with scenarios {
+  slot_rows: List<Text> = ["Gym,A1,Diet  Cola,10,2,0", "Gym,A2,Wrap,6,1,3"]
+  stock_rows: List<Text> = [
+    "Diet Cola,4,2027-09-01",
+    "DIET   COLA,50,2027-09-01",
+    "WRAP,9,2027-01-08",
+  ]
+  expected = """
+    == Gym: 10 items for 2027-01-06 ==
+    Slot  Product    Count  Expires
+    A1    Diet Cola     10  2027-09-01
+    Not full after loading:
+      A2  Wrap  3 of 6  what's left would expire first
+
+    """
+  with_tool(() => {
+    expect run_on(slot_rows, stock_rows) == CommandResult { stdout: expected }
+  })
+}

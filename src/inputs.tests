@@ -189,6 +189,18 @@ test "every kind of space is read as a plain one" {
   }
 }
 
+table Gap    | typed: Str {
+  space      | " "
+  no_break   | "\u{a0}"
+  wide       | "\u{3000}"
+  zero_width | "\u{200b}"
+}
+
+test "any run of spaces is read as one, even with invisible characters in it" (more: List<Gap>) {
+  run = each(more.map(gap => gap.typed).join(""), " ".repeat(more.size))
+  expect_no_change(text => text.replace(" ", " {run}"))
+}
+
 test "a letter is the same whether its accent is joined to it or not, but not without it" {
   for letter in chars_with(each("Latin", "Greek", "Cyrillic", "Hangul", "Katakana")) {
     parts = unicode.nfd("{letter}")

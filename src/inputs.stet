@@ -99,16 +99,17 @@ fn next_filled_row(edit reader: csv.Reader) -> Bool {
 }
 
 // Returns a cell as a person sees it, so that two which look the same are equal: with no invisible
-// characters, one kind of space and none at the ends, and one way to write each accented letter.
+// characters, one plain space between words and none at the ends, and one way to write each accent.
 fn as_seen(cell: Str) -> Text {
-  if cell.bytes.is_ascii() { return unicode.trim(cell) }  // This is only for speed.
+  // This is only for speed.
+  if cell.bytes.is_ascii() and not cell.contains("  ") { return unicode.trim(cell) }
 
   var seen = ""
   for c in cell.chars {
     if c.is_unsafe_to_print() {
       seen.push_char(c)  // `Row.name` refuses it.
     } else if c.is_space() {
-      seen.push(' ')
+      if not seen.ends_with(" ") { seen.push(' ') }
     } else if not unicode.is_default_ignorable(c) {
       seen.push_char(c)
     }

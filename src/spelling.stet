@@ -61,3 +61,20 @@ fn first_spellings(typed: [Text]) -> Spellings {
 }
 
 fn respell(name: Str, spellings: Spellings) -> Text { spellings.get(caseless(name)) else name }
+
+// The order of the rows changes no spelling. `sharing.order_is_ignored` goes on from here.
+pub proof fn order_is_ignored(a: [Slot], a_lots: [Lot], b: [Slot], b_lots: [Lot]) {
+  require is_permutation(a, b) and is_permutation(a_lots, b_lots)
+  claim is_permutation(respell_slots(a), respell_slots(b))
+  claim is_permutation(respell_lots(a_lots, a), respell_lots(b_lots, b))
+
+  permutation_map(a, b, slot => slot.machine)
+  permutation_map(a, b, slot => slot.product)
+  spellings_ignore_order(a.map(slot => slot.machine), b.map(slot => slot.machine))
+  spellings_ignore_order(a.map(slot => slot.product), b.map(slot => slot.product))
+}
+
+proof fn spellings_ignore_order(a: [Text], b: [Text]) {
+  require is_permutation(a, b)
+  claim every key: Text { first_spellings(a).get(key) == first_spellings(b).get(key) }
+}

@@ -71,6 +71,19 @@ test "bad input is reported, and no list is printed" with scenarios {
   })
 }
 
+test "an export with semicolons, only CR between lines or another encoding is refused"
+    with scenarios {
+  with_tool(() => {
+    write_file("semicolons", "product;quantity;expires\nCola;5;2027-09-01\n")
+    write_file("cr", "product,quantity,expires,note\rCola,5,2027-09-01,new\r")
+    write_file("latin1", concat(["product,quantity,expires\nCaf", [0xe9], ",5,2027-09-01\n"]))
+    for file in ["semicolons", "cr", "latin1"] {
+      outcome = run_command("slots {file}")
+      expect outcome.exit_code == 2 and outcome.stdout == ""
+    }
+  })
+}
+
 test "lists that can't be written end the tool with 3" with scenarios {
   with_tool(() => {
     process = start_command("slots stock")

@@ -79,3 +79,8 @@ for file in slots stock; do
   { head -n 1 $file.csv; tail -n +2 $file.csv | sort -r; } > shuffled-$file.csv
 done
 "$PROGRAM" shuffled-slots.csv shuffled-stock.csv --date 2027-01-06 | cmp - lists
+
+# Each machine and product keeps some rows in capitals, so that's still how they're printed.
+awk -F , -v OFS=, 'NR % 3 == 2 { $1 = tolower($1); $3 = tolower($3) } 1' slots.csv > mixed-slots.csv
+tr P p < stock.csv > small-stock.csv
+"$PROGRAM" mixed-slots.csv small-stock.csv --date 2027-01-06 | cmp - lists

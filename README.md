@@ -35,12 +35,14 @@ mistake in the command or a file, and 3 if the lists couldn't be written.
 
 ## The files
 Both are CSV in UTF-8, with the columns named in the first row, in any order. Other columns are
-ignored. Counts are whole numbers from 0 to a billion.
+ignored. Counts are whole numbers from 0 to a billion. An export with semicolons, with only CR
+between lines, or in another encoding is refused: save the file again as comma-separated UTF-8, with
+LF or CRLF line ends.
 
 | Slots file | |
 |-|-|
 | `machine`, `slot` | Names. Each slot of a machine is listed once. |
-| `product` | Its name, spelled as in the stock file, capitals included. |
+| `product` | Its name, as in the stock file. |
 | `capacity` | How many items the slot holds when it's full. |
 | `daily_sales` | How many it sells in a day, such as 2.5, up to a million. A slot with 0 gets nothing. |
 | `contents` | How many are in it when the driver arrives. |
@@ -51,12 +53,30 @@ ignored. Counts are whole numbers from 0 to a billion.
 | `quantity` | How many the warehouse has with this date. |
 | `expires` | The last day that they're good, such as 2027-03-31. Use a far date for goods that keep. |
 
+**Valid input is trusted,** so these are all taken as given: a `--date` in the past packs stock that
+has expired since, a stock row that's pasted twice counts twice, and a file that's cut short inside
+its last number is read with the smaller number.
+
+## Names
+Two names of a machine, a slot or a product are one if they differ only by capitals, within a file
+or between the two. That goes letter for letter, in any alphabet: `É` is `é`, but `ß` isn't `ss`.
+Several spaces in a row count as one, and print as one.
+
+Names that differ in another way that shows are still two, such as `A1` and `A01`, or `Cafe` and
+`Café`. The Turkish `ı` and `İ` match only themselves, so `Işık` and `IŞIK` are two as well.
+
+The lists use the slots file's spelling. If it spells a machine or a product in several ways, they
+use the one that comes first by character code: `GYM`, then `Gym`, then `gym`.
+
 ## How it decides
 - **Freshness.** An item's wait is the number of items ahead of it, old and new, divided by the
   slot's daily sales. It's packed only if that's no more than the days from the delivery to its date.
+  It need only reach the front in date, and may expire there while it waits for a buyer. What's
+  already in a slot has no dates, and is taken to sell.
 - **Sharing.** A machine's days of supply are its items of a product divided by its daily sales of
-  that product. Each item goes to the machine with the fewest that can still take one, and there to
-  the slot that would run out first. It's the oldest item that would stay fresh in that slot.
+  that product, so its slots of one product count together. Each item goes to the machine with the
+  fewest that can still take one, and there to the slot that would run out first. It's the oldest
+  item that would stay fresh in that slot. An empty machine comes first, however slowly it sells.
 
 ## What's proved, and what's tested
 The proofs start from the slots and the stock as they were read, and end at the rows of the printed
@@ -78,24 +98,34 @@ Proved, that it's shared well (`share` in src/sharing.stet, with the rules in sr
   item. No other safe way to fill the slots that sell packs more of any product.
 - The order of the slots and of the stock changes nothing in the plan.
 
+Proved, that a name is one name (src/main.stet and src/spelling.stet). Telling which names differ
+only by capitals is the job of `names.caseless`, which is only tested. Given that:
+- No slot is planned twice, whatever capitals its rows use.
+- Each machine, and each product that a slot has, is planned under one spelling, which is the slots
+  file's first by character code. Choosing it merges no other names, and changes nothing else.
+- The order of the slots and of the stock changes none of those spellings.
+
 Proved, that the lists are the plan (src/lists.stet and src/main.stet):
 - Each machine has one list. Its rows are the items planned for that machine, each once, slot by
   slot and from front to back, and its title has their total.
 - A product's reason for being short is "what's left would expire first" if the warehouse has some
   that's good on the delivery day, and "out of stock" if it has none, unless it isn't in the file.
 - The lists are for the slots and stock that were read, and the date that was given. They're written
-  once, as they were made. No slot is planned twice.
+  once, as they were made.
 
 Only tested:
 - That it wouldn't be fairer to move an item in ahead of another slot's new items, or to exchange
   several at once. src/model.tests compares the plan with every other way to pack thousands of
   small routes.
+- That changing capitals changes neither whether the files are accepted nor the total packed of each
+  product. src/main.tests tries that on generated files.
 - Who wins a tie, the order of names such as A2 and A10, and which day is today.
 - Reading the files' cells, treating names that look the same as one, adding up the stock's rows,
   and refusing a mistake.
 - Laying the rows out as a table, and the lines under "Not full after loading", including which
   reason each slot is given.
 
-test/large.sh checks the printed lists for 5,000 machines of 60 slots against all six rules in
-NOTES.md. Planning those takes about 2 seconds. The time grows with the number of items packed, and
-test/dates.sh checks that thousands of dates in the stock file add little to it.
+test/large.sh checks the printed lists for 5,000 machines of 60 slots against rules 1 to 6 in
+NOTES.md, and that mixed capitals give the same lists. Planning those takes about 2 seconds. The
+time grows with the number of items packed, and test/dates.sh checks that thousands of dates in the
+stock file add little to it.

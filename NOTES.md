@@ -1,10 +1,9 @@
 # Notes
 
 ## Open questions about the spec
-- **Should Turkish `ı` and `İ` pair with `I` and `i`?** They don't, so `Işık` and `IŞIK` are two
-  names, as are `İpek` and `ipek`. That's the one exception to "in any alphabet", and to rules 7 and
-  8. Elsewhere `I` is the capital of `i`, so pairing them would make all four one letter, and merge
-  names that differ by more than capitals, such as `kır` and `kir`.
+- **Which product is "the first that has none", when several have no size?** It's the first in the
+  slots file, in that row's spelling. So, like the report of any other mistake, that message depends
+  on the order of the rows. Rule 6 is taken to be about the lists, and whether there are any.
 
 ## Rules that must always hold
 1. No packed item is expected to expire before it reaches the front of its slot, counting what's
@@ -12,16 +11,25 @@
 2. No slot is overfilled, or given another slot's product.
 3. The lists never promise more of a product with a given date than the warehouse holds.
 4. A scarce product is shared fairly: no item could go to a machine with fewer days of supply than
-   its own machine would have without it, unless room or freshness rules that out.
+   its own machine would have without it, unless freshness, or room in the slot or the tote, rules
+   that out.
 5. No slot that sells is left short while the warehouse could fill it, even by swapping dates
-   between slots.
+   between slots. A slot counts as full if its tote has no room for one more of its product.
 6. The order of the rows in the files changes nothing, including the spelling that's printed.
-7. Changing the capitals of a name in any row never changes whether the files are accepted, or how
-   many of each product are packed in all.
+7. Changing the capitals of a name in any row never changes whether the files are accepted. Nor does
+   it change how many of each product are packed in all, except with `--tote`, by changing the order
+   of two names.
 8. No slot is packed twice, and no machine gets two lists, whatever capitals its rows use.
+9. No list takes more room than its tote has.
+10. Room goes to what would run out first. If a slot that sells could take an item that's left in
+    the warehouse, that item doesn't fit its tote. Nor would it fit in place of any one packed item
+    whose product, even without that one, would last longer in that machine.
+11. A tote that holds each of the lists that are printed without `--tote` changes only the titles.
 
 ## Other rules
-- A tie in days of supply goes to the faster seller, and then to the earlier name.
+- A tie in days of supply goes to the faster seller, then to the earlier machine name, and then to
+  the earlier product name. Among a machine's slots of one product, it goes to the faster seller and
+  then to the earlier slot name.
 - Machines and slots are listed by name as people count, with A2 before A10, and not in file order.
   Both the order and the ties go by the printed name.
 - An item that expires on the delivery day can only go at the front of an empty slot. Stock that
@@ -35,4 +43,6 @@
 - Stock rows with the same product and date are added up, and refused if they pass a billion.
 - The first mistake in a file, such as contents above capacity, stops the run before any list is
   printed, and is reported with its line, in that line's spelling. Empty rows are skipped.
+- With `--sizes`, a product needs a size even if its slots are full or have no sales. A product that
+  only the stock file has needs none. The sizes of extra products are checked like the rest.
 - Every machine has a list, even if it gets nothing. The stock file is never changed.

@@ -2,6 +2,7 @@
 // `Plan.pack` is the only way to add to it, so they hold however the stock is shared out.
 import time { Date }
 import ./slots { Count, Slot }
+import ./totes { Tote }
 
 // The warehouse's stock of one product with one expiration date.
 pub data Lot { product: Text, expires: Date, quantity: Count }
@@ -16,7 +17,9 @@ pub type Plan {
   pub readonly delivery: Date,
   pub readonly refills: List<Refill>,
   pub readonly lots: List<Lot>,
-  pub readonly left: List<Count>,  // What stays in the warehouse, for each lot.
+  pub readonly left: List<Count>,     // What stays in the warehouse, for each lot.
+  pub readonly tote: Tote?,           // With none, a list can be any size.
+  pub readonly used: Map<Text, Int>,  // The room used in each machine's tote, unless it's empty.
 }
   // No slot is overfilled.
   claim every refill in @refills {
@@ -30,6 +33,21 @@ pub type Plan {
   }
   // Each machine's slots are together.
   claim are_together(@refills.map(refill => refill.slot))
+  // No machine's items take more room than its tote has.
+  claim if @tote is some(tote) {
+    every machine: Text {
+      (@used.get(machine) else 0) == room_taken(@refills, tote, machine) <= tote.room
+    }
+  }
+
+// What's already in the machine takes no room.
+pub spec fn room_taken(refills: [Refill], tote: Tote, machine: Str) -> Int {
+  refills.sum(refill => if refill.slot.machine == machine {
+    (refill.filled - refill.slot.contents) * (tote.sizes.get(refill.slot.product) else 1)
+  } else {
+    0
+  })
+}
 
 pub spec fn are_together(all_slots: [Slot]) -> Bool {
   every last in 0..all_slots.size {
@@ -68,21 +86,39 @@ pub spec fn sells_in_time(slot: Slot, items: Int, days: Int) -> Bool {
 }
 
 // Returns a plan in which nothing is packed yet.
-pub fn Plan.new(all_slots: [Slot], take lots: List<Lot>, delivery: Date) -> Plan {
+pub fn Plan.new(
+  all_slots: [Slot],
+  take lots: List<Lot>,
+  delivery: Date,
+  tote: Tote? = none,
+) -> Plan {
   proved require are_together(all_slots)
   claim result.refills.map(refill => refill.slot) == all_slots
-  claim result.lots == old lots and result.delivery == delivery
+  claim result.lots == old lots and result.delivery == delivery and identical(result.tote, tote)
   claim every refill in result.refills { refill.batches.size == 0 }
 
   refills = all_slots.map(slot => Refill { slot, batches: [], filled: slot.contents })
   left = lots.map(lot => lot.quantity)
-  Plan { delivery, refills, lots, left }
+  Plan { delivery, refills, lots, left, tote, used: Map() }
 }
 
 pub fn Refill.has_room(self) -> Bool { @filled < @slot.capacity }
 
+pub fn Plan.room_used(self, machine: Str) -> Int { @used.get(machine) else 0 }
+
 // Says whether an item of `lot` may go at the back of the slot of `@refills[at]`.
 pub fn Plan.can_pack(self, at: Size, lot: Size) -> Bool {
+  @can_load(at, lot) and @fits_tote(@refills[at].slot)
+}
+
+// Says whether this slot's tote has room for one more of its product.
+pub fn Plan.fits_tote(self, slot: Slot) -> Bool {
+  tote = @tote else return true
+  @room_used(slot.machine) <= tote.room - tote.size_of(slot.product)
+}
+
+// This is the rest of `can_pack`, which is about the slot and the warehouse.
+pub fn Plan.can_load(self, at: Size, lot: Size) -> Bool {
   refill = @refills[at]
   @left[lot] > 0
     and refill.has_room()
@@ -101,12 +137,17 @@ pub fn Plan.pack(edit self, at: Size, lot: Size) {
   @left[lot] -= 1
   @refills[at].filled += 1
   add_item(edit @refills[at].batches, lot)
+  if @tote is some(tote) {
+    slot = @refills[at].slot
+    @used.get_or_insert(slot.machine, 0) += tote.size_of(slot.product)
+  }
 }
 
-// Says whether two plans are for the same slots, stock and day.
+// Says whether two plans are for the same slots, stock, tote and day.
 pub spec fn is_same_route(a: Plan, b: Plan) -> Bool {
   a.delivery == b.delivery
     and a.lots == b.lots
+    and identical(a.tote, b.tote)
     and a.refills.size == b.refills.size
     and every at in 0..a.refills.size { a.refills[at].slot == b.refills[at].slot }
 }

@@ -26,3 +26,22 @@ test "a full slot, an empty lot and another product can't be packed" {
   expect not plan.can_pack(0, 1)
   expect not plan.can_pack(0, 2)
 }
+
+test "new items use up their own machine's tote, by their size" {
+  all_slots = [
+    cola_slot("Gym", 9, 1, contents: 5),
+    Slot { ..cola_slot("Gym", 9, 1, name: "A2"), product: "Gum" },
+    cola_slot("Lab", 9, 1),
+  ]
+  lots: List<Lot> = [cola_lot(9), Lot { ..cola_lot(9), product: "Gum" }]
+  var plan = Plan.new(all_slots, lots, day(0), Tote { room: 7, sizes: Map.of_pairs([("Cola", 3)]) })
+  for _ in 0..2 { plan.pack(0, 0) }
+
+  expect plan.room_used("Gym") == 6 and plan.room_used("Lab") == 0
+  expect not plan.can_pack(0, 0)
+  expect plan.can_pack(1, 1)
+
+  plan.pack(1, 1)
+  expect not plan.can_pack(1, 1)
+  expect plan.can_pack(2, 0)
+}

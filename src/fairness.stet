@@ -65,11 +65,13 @@ pub spec fn uses_oldest_first(plan: Plan) -> Bool {
 // The next two are about the harm that those rules are meant to prevent. They don't mention days of
 // supply, or the order in which dates are used.
 
-// No machine goes without a product, while another is packed to hold more than one of it.
+// No machine goes without a product that it has room for, while another is packed to hold more than
+// one of it.
 pub spec fn starves_no_machine(plan: Plan) -> Bool {
   every empty in plan.refills {
     if empty.slot.daily_sales.units > 0
         and empty.slot.capacity > 0
+        and fits(plan, empty.slot)
         and machine_items(plan.refills, empty.slot) == 0 {
       every other in plan.refills {
         if other.slot.product == empty.slot.product and other.batches.size > 0 {
@@ -80,13 +82,12 @@ pub spec fn starves_no_machine(plan: Plan) -> Bool {
   }
 }
 
-// No other safe way to fill the slots that sell leaves less of any product in the warehouse.
+// No other safe way to fill the slots that sell leaves less of any product in the warehouse. A slot
+// counts as full if its tote has no room for one more.
 pub spec fn packs_the_most(plan: Plan) -> Bool {
   every other: Plan {
     every product: Text {
-      if plans.is_same_route(plan, other) and skips_idle_slots(other) {
-        left_over(plan, product) <= left_over(other, product)
-      }
+      if is_alternative(plan, other) { left_over(plan, product) <= left_over(other, product) }
     }
   }
 }
@@ -106,14 +107,36 @@ pub spec fn suits(plan: Plan, lot: Int, slot: Slot, ahead: Int) -> Bool {
     and plans.sells_in_time(slot, ahead, days_left(plan, lot))
 }
 
+// Says whether `other` is a plan for the same route, which gives nothing to a slot with no sales,
+// and no more than `plan` does to one whose tote `plan` leaves without room for it.
+pub spec fn is_alternative(plan: Plan, other: Plan) -> Bool {
+  plans.is_same_route(plan, other)
+    and skips_idle_slots(other)
+    and every at, refill in plan.refills {
+      fits(plan, refill.slot) or other.refills[at].filled <= refill.filled
+    }
+}
+
+// Says whether this slot's tote has room for one more of its product.
+pub spec fn fits(plan: Plan, slot: Slot) -> Bool {
+  tote = plan.tote else return true
+  plans.used_in(plan, slot.machine) + plans.item_size(tote, slot) <= tote.room
+}
+
 // Says whether the slot of `plan.refills[at]` could take one more item, if it were of `lot`.
 pub spec fn could_take(plan: Plan, at: Int, lot: Int) -> Bool {
+  could_hold(plan, at, lot) and fits(plan, plan.refills[at].slot)
+}
+
+// Says the same, without asking whether the item fits the tote.
+pub spec fn could_hold(plan: Plan, at: Int, lot: Int) -> Bool {
   0 <= at < plan.refills.size
     and plan.refills[at].filled < plan.refills[at].slot.capacity
     and suits(plan, lot, plan.refills[at].slot, plan.refills[at].filled)
 }
 
-// Says whether this slot is full, or else can take nothing that's left in the warehouse.
+// Says whether this slot or its tote is full, or else it can take nothing that's left in the
+// warehouse.
 pub spec fn is_done(plan: Plan, at: Int) -> Bool {
   every lot in 0..plan.lots.size { plan.left[lot] == 0 or not could_take(plan, at, lot) }
 }

@@ -23,17 +23,17 @@ Options is cli.Cli { slots as "SLOTS", stock as "STOCK", date as "--date DATE" }
 data BadInput { message: Text }
 
 // No slot is planned twice, whatever capitals its rows use.
-claim before sharing.share(all_slots, _, _) { slots.are_listed_once(all_slots) }
+claim before sharing.share(all_slots, _, _, _) { slots.are_listed_once(all_slots) }
 
 // The planner and the lists compare names exactly, so a machine has to reach them in one spelling.
-claim before sharing.share(all_slots, _, _) {
+claim before sharing.share(all_slots, _, _, _) {
   every a in all_slots {
     every b in all_slots { are_consistent(a.machine, b.machine) }
   }
 }
 
 // So does a product, in the slots and in the stock that could fill them.
-claim before sharing.share(all_slots, lots, _) {
+claim before sharing.share(all_slots, lots, _, _) {
   every a in all_slots {
     (every b in all_slots { are_consistent(a.product, b.product) })
       and every lot in lots { are_consistent(a.product, lot.product) }
@@ -63,7 +63,7 @@ fn run(options: Options) -> Text {
   claim if succeeds {
     last inputs.read_slots returned all_slots
       and last inputs.read_stock returned lots
-      and last sharing.share(planned_slots, planned_lots, delivery) returned plan
+      and last sharing.share(planned_slots, planned_lots, delivery, _) returned plan
       and planned_slots == spelling.respell_slots(all_slots)
       and planned_lots == spelling.respell_lots(lots, all_slots)
       and (options.date is none or options.date == delivery)

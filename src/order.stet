@@ -22,6 +22,35 @@ fn slot_key(slot: Slot) -> (NameKey, NameKey) {
   (names.sort_key(slot.machine), names.sort_key(slot.name))
 }
 
+// The place of each name among a route's machines or its products, which is quicker to compare.
+pub type NameRanks { machines: Map<Text, Size>, products: Map<Text, Size> }
+
+pub fn NameRanks.new(all_slots: [Slot]) -> NameRanks {
+  var machines = Set<Text>(), products = Set<Text>()
+  for slot in all_slots {
+    machines.add(slot.machine)
+    products.add(slot.product)
+  }
+
+  NameRanks { machines: places(machines), products: places(products) }
+}
+
+// Returns a number that sorts by machine and then by product, each as people count.
+pub fn NameRanks.of(self, slot: Slot) -> Int {
+  machine = @machines.get(slot.machine) else panic("the route has this slot")
+  product = @products.get(slot.product) else panic("the route has this slot")
+  machine * @products.size + product
+}
+
+fn places(all_names: Set<Text>) -> Map<Text, Size> {
+  var found = Map<Text, Size>()
+  for place, name in all_names.keys().sorted_by(name => names.sort_key(name)) {
+    found[name] = place
+  }
+
+  found
+}
+
 pub fn oldest_first(lots: [Lot]) -> List<Lot> {
   claim is_permutation(result, lots)
   claim result.sorted((a, b) => lot_key(a) < lot_key(b))

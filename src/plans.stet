@@ -43,11 +43,15 @@ pub type Plan {
 // What's already in the machine takes no room.
 pub spec fn room_taken(refills: [Refill], tote: Tote, machine: Str) -> Int {
   refills.sum(refill => if refill.slot.machine == machine {
-    (refill.filled - refill.slot.contents) * (tote.sizes.get(refill.slot.product) else 1)
+    (refill.filled - refill.slot.contents) * item_size(tote, refill.slot)
   } else {
     0
   })
 }
+
+pub spec fn item_size(tote: Tote, slot: Slot) -> Int { tote.sizes.get(slot.product) else 1 }
+
+pub spec fn used_in(plan: Plan, machine: Str) -> Int { plan.used.get(machine) else 0 }
 
 pub spec fn are_together(all_slots: [Slot]) -> Bool {
   every last in 0..all_slots.size {
@@ -162,6 +166,13 @@ pub spec fn adds_one(before: Plan, after: Plan, at: Int, lot: Int) -> Bool {
     })
     and (every other in 0..before.lots.size {
       after.left[other] == before.left[other] - if other == lot { 1 } else { 0 }
+    })
+    and (if before.tote is some(tote) {
+      every machine: Text {
+        used_in(after, machine)
+          == used_in(before, machine)
+            + if machine == was.slot.machine { item_size(tote, was.slot) } else { 0 }
+      }
     })
     and every index, batch in now.batches {
       ahead = held_after(now.slot, now.batches[..index])

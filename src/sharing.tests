@@ -97,3 +97,61 @@ test "no slots, no stock, or only another product's" {
   expect counts([cola_slot("Gym", 5, 1)], []) == [0]
   expect counts([cola_slot("Gym", 5, 1)], [Lot { ..cola_lot(5), product: "Chips" }]) == [0]
 }
+
+fn slot_of(product: Str, machine: Str, name: Str, daily_sales: slots.DailySales) -> Slot {
+  Slot { ..cola_slot(machine, 20, daily_sales, name: name), product }
+}
+
+fn lot_of(product: Str, quantity: slots.Count = 99) -> Lot { Lot { ..cola_lot(quantity), product } }
+
+fn counts_in(tote: Tote, all_slots: [Slot], lots: [Lot]) -> List<Int> {
+  share(all_slots, lots, day(0), tote).refills.map(refill => refill.filled - refill.slot.contents)
+}
+
+test "a tote's room gives a machine's products the same days of supply" {
+  all_slots = [slot_of("Chips", "Gym", "A1", 1), slot_of("Cola", "Gym", "A2", 4)]
+  expect counts_in(Tote { room: 10 }, all_slots, [lot_of("Chips"), lot_of("Cola")]) == [2, 8]
+}
+
+test "when an item doesn't fit, a smaller product uses the room" {
+  all_slots = [slot_of("Cola", "Gym", "A1", 9), slot_of("Gum", "Gym", "A2", 1)]
+  tote = Tote { room: 14, sizes: Map.of_pairs([("Cola", 5), ("Gum", 1)]) }
+  expect counts_in(tote, all_slots, [lot_of("Cola"), lot_of("Gum")]) == [2, 4]
+}
+
+test "stock that doesn't fit goes to other machines, and spare room to other products" {
+  all_slots = [
+    slot_of("Cola", "Gym", "A1", 9),
+    slot_of("Cola", "Lab", "A1", 1),
+    slot_of("Gum", "Lab", "A2", 0.1),
+  ]
+  expect counts_in(Tote { room: 6 }, all_slots, [lot_of("Cola", 9), lot_of("Gum")]) == [6, 3, 3]
+}
+
+test "a tie for room goes to the faster seller, and then to the earlier product as people count" {
+  lots = [lot_of("Mix 10"), lot_of("mix 2")]
+  (sales, expected) = each((1, [0, 1]), (2, [1, 0]))
+  all_slots = [
+    slot_of("Mix 10", "Gym", "A1", slots.Millionths.units(sales)),
+    slot_of("mix 2", "Gym", "A2", 0.000001),
+  ]
+  expect counts_in(Tote { room: 1 }, all_slots, lots) == expected
+}
+
+test "a tie goes to the earlier machine, whose tote may then be too full for a scarce product" {
+  all_slots = [
+    slot_of("Cola", "M9", "A1", 1),
+    slot_of("Tea", "M9", "A2", 1),
+    slot_of("Cola", "M10", "A1", 1),
+    slot_of("Tea", "M10", "A2", 1),
+  ]
+  lots = [lot_of("Cola", 1), lot_of("Tea", 1)]
+  expect counts_in(Tote { room: 1 }, all_slots, lots) == [1, 0, 0, 1]
+}
+
+test "the largest sizes are added up exactly" {
+  all_slots = [slot_of("Cola", "Gym", "A1", 2), slot_of("Gum", "Gym", "A2", 1)]
+  (size, expected) = each((1_000_000_000, [1, 0]), (999_999_999, [1, 1]))
+  tote = Tote { room: 1_000_000_000, sizes: Map.of_pairs([("Cola", totes.Room(size))]) }
+  expect counts_in(tote, all_slots, [lot_of("Cola"), lot_of("Gum")]) == expected
+}

@@ -164,6 +164,7 @@ pub proof fn fair_plans_starve_no_machine(plan: Plan) {
     every other in plan.refills {
       if empty.slot.daily_sales.units > 0
           and empty.slot.capacity > 0
+          and fits(plan, empty.slot)
           and machine_items(plan.refills, empty.slot) == 0
           and other.slot.product == empty.slot.product
           and other.batches.size > 0 {

@@ -83,7 +83,7 @@ proof fn old_items_lead(plan: Plan, newest: Int, at: Int, count: Int, size: Int)
 }
 
 proof fn slot_has_most_old_items(plan: Plan, other: Plan, newest: Int, at: Int) {
-  require plans.is_same_route(plan, other) and skips_idle_slots(other)
+  require is_alternative(plan, other)
   require uses_oldest_first(plan) and leaves_nothing_usable(plan)
   require 0 <= newest < plan.lots.size and plan.left[newest] > 0 and 0 <= at < plan.refills.size
 
@@ -129,7 +129,7 @@ proof fn old_items_balance(plan: Plan, other: Plan, product: Str, newest: Int, s
 }
 
 proof fn leaves_the_least(plan: Plan, other: Plan, product: Str) {
-  require plans.is_same_route(plan, other) and skips_idle_slots(other)
+  require is_alternative(plan, other)
   require uses_oldest_first(plan) and leaves_nothing_usable(plan)
   claim left_over(plan, product) <= left_over(other, product)
 
@@ -156,9 +156,7 @@ pub proof fn nothing_is_fuller(plan: Plan) {
 
   prove every other: Plan {
     every product: Text {
-      if plans.is_same_route(plan, other) and skips_idle_slots(other) {
-        left_over(plan, product) <= left_over(other, product)
-      }
+      if is_alternative(plan, other) { left_over(plan, product) <= left_over(other, product) }
     }
   } by {
     leaves_the_least(plan, other, product)

@@ -1,4 +1,4 @@
-// What's true while a product is being shared out, and why each item keeps it true.
+// What's true while the stock is being shared out, and why each item keeps it true.
 part of sharing
 
 spec fn keeps_rules(plan: Plan) -> Bool {
@@ -8,10 +8,10 @@ spec fn keeps_rules(plan: Plan) -> Bool {
     and fairness.is_fair(plan)
 }
 
-spec fn sells(plan: Plan, at: Int, product: Str) -> Bool {
+spec fn sells(plan: Plan, at: Int, turn: Turn) -> Bool {
   0 <= at < plan.refills.size
     and plan.refills[at].slot.daily_sales.units > 0
-    and plan.refills[at].slot.product == product
+    and turn_of(plan, plan.refills[at].slot.product) == turn
 }
 
 spec fn is_rising(list: [Size]) -> Bool {
@@ -20,25 +20,23 @@ spec fn is_rising(list: [Size]) -> Bool {
   }
 }
 
-// Says whether `list` has each slot that sells the product, once.
-spec fn are_slots_of(plan: Plan, product: Str, list: [Size]) -> Bool {
+// Says whether `list` has each slot that sells in this turn, once.
+spec fn are_slots_of(plan: Plan, turn: Turn, list: [Size]) -> Bool {
   is_rising(list)
-    and (every at in list { sells(plan, at, product) })
+    and (every at in list { sells(plan, at, turn) })
     and every at in 0..plan.refills.size {
-      if sells(plan, at, product) { list.has(at) }
+      if sells(plan, at, turn) { list.has(at) }
     }
 }
 
-// Says whether `list` has each lot of the product, once and oldest first.
-spec fn are_lots_of(plan: Plan, product: Str, list: [Size]) -> Bool {
-  is_oldest_first(plan, list)
-    and (every lot in list { lot < plan.lots.size and plan.lots[lot].product == product })
+spec fn is_stock(plan: Plan, stock: Stock) -> Bool {
+  (every product, list in stock { is_stock_of(plan, product, list) })
     and every lot in 0..plan.lots.size {
-      if plan.lots[lot].product == product { list.has(lot) }
+      if plan.left[lot] > 0 { stock.has(plan.lots[lot].product) }
     }
 }
 
-// Says the same of the lots that have items left.
+// Says whether `list` has each lot of the product that has items left, once and oldest first.
 spec fn is_stock_of(plan: Plan, product: Str, list: [Size]) -> Bool {
   is_oldest_first(plan, list)
     and (every lot in list {
@@ -57,11 +55,11 @@ spec fn is_oldest_first(plan: Plan, lots: [Size]) -> Bool {
   }
 }
 
-// Says whether `list` has each of one machine's slots that sell the product, once.
-spec fn are_machine_slots(plan: Plan, product: Str, list: [Size]) -> Bool {
+// Says whether `list` has each of one machine's slots that sell one product, once.
+spec fn are_machine_slots(plan: Plan, turn: Turn, list: [Size]) -> Bool {
   list.size > 0
     and is_rising(list)
-    and sells(plan, list[0], product)
+    and sells(plan, list[0], turn)
     and (every at in list { owns(plan, list[0], at) })
     and every at in 0..plan.refills.size {
       if owns(plan, list[0], at) { list.has(at) }
@@ -95,8 +93,8 @@ spec fn are_open_slots(plan: Plan, home: Int, open: [Supply]) -> Bool {
 }
 
 // Says whether all that `machine` holds is true of the plan.
-spec fn is_current(plan: Plan, machine: Machine, product: Str) -> Bool {
-  sells(plan, machine.supply.at, product)
+spec fn is_current(plan: Plan, machine: Machine, turn: Turn) -> Bool {
+  sells(plan, machine.supply.at, turn)
     and machine.supply.items
       == fairness.machine_items(plan.refills, plan.refills[machine.supply.at].slot)
     and machine.supply.daily_millionths
@@ -120,17 +118,17 @@ spec fn changes_only(before: Plan, after: Plan, home: Int) -> Bool {
     }
 }
 
-spec fn name_of(plan: Plan, machine: Machine) -> [u8] {
-  refill = plan.refills.get(machine.supply.at) else return []
-  refill.slot.machine.bytes
+spec fn name_of(plan: Plan, machine: Machine) -> ([u8], [u8]) {
+  refill = plan.refills.get(machine.supply.at) else return ([], [])
+  (refill.slot.machine.bytes, refill.slot.product.bytes)
 }
 
-// Says whether `machines` has, once, each machine that could still take an item of the product.
-spec fn is_queue(plan: Plan, machines: [Machine], product: Str) -> Bool {
-  (every machine in machines { is_current(plan, machine, product) })
+// Says whether `machines` has, once, each machine that could still take an item in this turn.
+spec fn is_queue(plan: Plan, machines: [Machine], turn: Turn) -> Bool {
+  (every machine in machines { is_current(plan, machine, turn) })
     and machines.all_distinct(machine => name_of(plan, machine))
     and every at in 0..plan.refills.size {
-      if sells(plan, at, product) and not fairness.is_done(plan, at) {
+      if sells(plan, at, turn) and not fairness.is_done(plan, at) {
         any machine in machines { owns(plan, machine.supply.at, at) }
       }
     }
@@ -144,7 +142,7 @@ spec fn stays_done(before: Plan, after: Plan) -> Bool {
 
 // The lots that are too old for a slot come before the rest, so a binary search can find the first.
 proof fn newer_lots_suit_too(plan: Plan, at: Int, product: Str, in_stock: [Size]) {
-  require is_stock_of(plan, product, in_stock) and sells(plan, at, product)
+  require is_stock_of(plan, product, in_stock) and 0 <= at < plan.refills.size
   claim every later in 0..in_stock.size {
     every earlier in 0..later {
       if fairness.could_take(plan, at, in_stock[earlier]) {
@@ -174,15 +172,15 @@ proof fn open_slots_are_reordered(plan: Plan, home: Int, was: [Supply], now: [Su
   claim are_open_slots(plan, home, now)
 }
 
-proof fn queue_is_reordered(plan: Plan, was: [Machine], now: [Machine], product: Str) {
-  require is_queue(plan, was, product) and is_permutation(now, was)
-  claim is_queue(plan, now, product)
+proof fn queue_is_reordered(plan: Plan, was: [Machine], now: [Machine], turn: Turn) {
+  require is_queue(plan, was, turn) and is_permutation(now, was)
+  claim is_queue(plan, now, turn)
 }
 
-proof fn others_stay_current(before: Plan, after: Plan, home: Int, machine: Machine, product: Str) {
+proof fn others_stay_current(before: Plan, after: Plan, home: Int, machine: Machine, turn: Turn) {
   require changes_only(before, after, home)
-  require is_current(before, machine, product) and not owns(before, home, machine.supply.at)
-  claim is_current(after, machine, product)
+  require is_current(before, machine, turn) and not owns(before, home, machine.supply.at)
+  claim is_current(after, machine, turn)
 
   slot = before.refills[machine.supply.at].slot
   prove fairness.machine_items(after.refills, slot) == fairness.machine_items(before.refills, slot)
@@ -195,20 +193,20 @@ proof fn machine_returns(
   rest: [Machine],
   was: Machine,
   now: Machine,
-  product: Str,
+  turn: Turn,
 ) {
-  require is_queue(before, rest + [was], product) and changes_only(before, after, was.supply.at)
-  require is_current(after, now, product) and now.supply.at == was.supply.at
-  claim is_queue(after, rest + [now], product)
+  require is_queue(before, rest + [was], turn) and changes_only(before, after, was.supply.at)
+  require is_current(after, now, turn) and now.supply.at == was.supply.at
+  claim is_queue(after, rest + [now], turn)
 
-  prove every machine in rest { is_current(after, machine, product) } by {
-    others_stay_current(before, after, was.supply.at, machine, product)
+  prove every machine in rest { is_current(after, machine, turn) } by {
+    others_stay_current(before, after, was.supply.at, machine, turn)
   }
 }
 
-proof fn machine_leaves(plan: Plan, rest: [Machine], machine: Machine, product: Str) {
-  require is_queue(plan, rest + [machine], product) and is_finished(plan, machine.supply.at)
-  claim is_queue(plan, rest, product)
+proof fn machine_leaves(plan: Plan, rest: [Machine], machine: Machine, turn: Turn) {
+  require is_queue(plan, rest + [machine], turn) and is_finished(plan, machine.supply.at)
+  claim is_queue(plan, rest, turn)
 }
 
 // Says whether the machine that has the slot `home` is the one to serve, whichever slot it uses.
@@ -218,15 +216,15 @@ spec fn is_next(plan: Plan, home: Int) -> Bool {
   }
 }
 
-proof fn first_is_next(plan: Plan, queue: [Machine], first: Machine, product: Str) {
-  require is_queue(plan, queue, product)
-    and is_current(plan, first, product)
+proof fn first_is_next(plan: Plan, queue: [Machine], first: Machine, turn: Turn) {
+  require is_queue(plan, queue, turn)
+    and is_current(plan, first, turn)
     and is_minimum(first, queue, is_served_first)
   claim is_next(plan, first.supply.at)
 
   home = plan.refills[first.supply.at].slot
   prove every at, other in plan.refills {
-    if other.slot.product == product and not fairness.is_done(plan, at) {
+    if turn_of(plan, other.slot.product) == turn and not fairness.is_done(plan, at) {
       fairness.has_no_more(plan.refills, home, 0, other.slot)
     }
   } by {

@@ -1,7 +1,7 @@
 // Writes a plan as one packing list for each machine.
 part proofs/lists
 
-import time
+import time { Date }
 import unicode
 import ./plans { Batch, Plan, Refill }
 import ./slots { Slot }
@@ -12,20 +12,24 @@ table Shortage | reason: Str {
   unlisted     | "not in the stock file"
   out_of_stock | "out of stock"
   too_old      | "what's left would expire first"
+  no_room      | "no room in the tote"
 }
+
+// What the warehouse ends up with, by product.
+data Leftovers { shortages: Map<Text, Shortage>, newest: Map<Text, Date> }
 
 pub fn packing_lists(plan: Plan) -> Text {
   // The output is each machine's list, and nothing else.
   claim result
     == by_machine(plan)
       .map(refills => {
-        items_to_load(plan, refills) + slots_left_short(refills, shortages_by_product(plan))
+        items_to_load(plan, refills) + slots_left_short(plan, refills, leftovers_of(plan))
       })
       .join("\n")
 
-  shortages = shortages_by_product(plan)
+  leftovers = leftovers_of(plan)
   by_machine(plan)
-    .map(refills => items_to_load(plan, refills) + slots_left_short(refills, shortages))
+    .map(refills => items_to_load(plan, refills) + slots_left_short(plan, refills, leftovers))
     .join("\n")
 }
 
@@ -47,18 +51,32 @@ fn by_machine(plan: Plan) -> List<[Refill]> {
 fn machine_of(refill: Refill) -> Str { refill.slot.machine }
 
 fn items_to_load(plan: Plan, refills: [Refill]) -> Text {
-  // The title has the machine and the sum of the counts, and the table has every row.
+  // The title has the machine, the sum of the counts and any tote, and the table has every row.
   spec packed = refills.sum(refill => refill.batches.sum(batch => batch.count))
   spec machine = refills[0].slot.machine
-  spec heading = "== {machine}: {packed.with_noun("item", "items")} for {plan.delivery} ==\n"
+  spec tote = tote_note(plan, machine)
+  spec heading = "== {machine}: {packed.with_noun("item", "items")} for {plan.delivery}{tote} ==\n"
   spec lines = unicode.format_table(item_rows(plan, refills), [:left, :left, :right])
   claim result == if packed == 0 { heading } else { heading + lines }
 
   total = refills.sum(refill => refill.batches.sum(batch => Int(batch.count)))
-  title =
-    "== {refills[0].slot.machine}: {total.with_noun("item", "items")} for {plan.delivery} ==\n"
+  name = refills[0].slot.machine
+  note = tote_note(plan, name)
+  title = "== {name}: {total.with_noun("item", "items")} for {plan.delivery}{note} ==\n"
   if total == 0 { return title }
   title + unicode.format_table(item_rows(plan, refills), [:left, :left, :right])
+}
+
+fn tote_note(plan: Plan, machine: Str) -> Text {
+  // The room that's shown is what the machine's new items take.
+  claim if plan.tote is some(given) {
+    result == ", tote {plans.room_taken(plan.refills, given, machine)} of {given.room}"
+  } else {
+    result == ""
+  }
+
+  tote = plan.tote else return ""
+  ", tote {plan.room_used(machine)} of {tote.room}"
 }
 
 fn item_rows(plan: Plan, refills: [Refill]) -> List<List<Text>> {
@@ -83,11 +101,12 @@ spec fn row_for(plan: Plan, slot: Slot, batch: Batch) -> List<Text> {
   [slot.name, lot.product, "{batch.count}", "{lot.expires}"]
 }
 
-fn slots_left_short(refills: [Refill], shortages: Map<Text, Shortage>) -> Text {
+fn slots_left_short(plan: Plan, refills: [Refill], leftovers: Leftovers) -> Text {
   rows = refills.filter(refill => refill.has_room()).map(refill => {
     slot = refill.slot
     fullness = "{refill.filled} of {slot.capacity}"
-    row: List<Text> = ["  {slot.name}", slot.product, fullness, shortage(slot, shortages).reason]
+    reason = shortage(refill, plan.delivery, leftovers).reason
+    row: List<Text> = ["  {slot.name}", slot.product, fullness, reason]
     row
   })
 
@@ -95,12 +114,50 @@ fn slots_left_short(refills: [Refill], shortages: Map<Text, Shortage>) -> Text {
   "Not full after loading:\n" + unicode.format_table(rows, [:left, :left, :right])
 }
 
-fn shortage(slot: Slot, shortages: Map<Text, Shortage>) -> Shortage {
-  if slot.sells() { shortages.get(slot.product) else :unlisted } else { :no_sales }
+fn shortage(refill: Refill, delivery: Date, leftovers: Leftovers) -> Shortage {
+  slot = refill.slot
+  if not slot.sells() { return :no_sales }
+
+  // The sharing only leaves behind an item that this slot could use if it doesn't fit the tote.
+  if leftovers.newest.get(slot.product) is some(expires)
+      and slot.stays_fresh(refill.filled, delivery, expires) {
+    return :no_room
+  }
+
+  leftovers.shortages.get(slot.product) else :unlisted
 }
 
-// Returns, for each product in the stock file, why a slot that sells it would be left short. The
-// sharing only leaves stock behind if it's too old for every such slot.
+fn leftovers_of(plan: Plan) -> Leftovers {
+  Leftovers { shortages: shortages_by_product(plan), newest: newest_by_product(plan) }
+}
+
+// Returns the latest date that's left of each product. If any item would stay fresh, that one
+// would.
+fn newest_by_product(plan: Plan) -> Map<Text, Date> {
+  claim every at, lot in plan.lots {
+    if plan.left[at] > 0 {
+      result.get(lot.product) is some(date) and lot.expires <= date
+    }
+  }
+
+  claim every product, date in result {
+    any at, lot in plan.lots {
+      plan.left[at] > 0 and lot.product == product and lot.expires == date
+    }
+  }
+
+  var dates = Map<Text, Date>()
+  for at, lot in plan.lots {
+    if plan.left[at] == 0 { continue }
+    edit newest = dates.get_or_insert(lot.product, lot.expires)
+    if newest < lot.expires { newest = lot.expires }
+  }
+
+  dates
+}
+
+// Returns, for each product in the stock file, why a slot that sells it would be left short, if
+// nothing that's left would stay fresh there.
 fn shortages_by_product(plan: Plan) -> Map<Text, Shortage> {
   claim every product: Text {
     result.get(product) == stock_shortage(plan, product, plan.lots.size)

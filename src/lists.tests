@@ -1,6 +1,7 @@
 import ./plans { Lot }
 import ./samples { cola_lot, cola_slot, day }
 import ./sharing
+import ./totes { Tote }
 
 fn lists_for(all_slots: [Slot], lots: [Lot]) -> Text {
   packing_lists(sharing.share(all_slots, lots, day(0)))
@@ -83,3 +84,23 @@ test "machines whose names differ only by accents or zeros each get one list" {
 }
 
 test "no machines make no lists" { expect lists_for([], [cola_lot(5)]) == "" }
+
+test "the tote is only the reason if an item that's left would stay fresh at the slot's back" {
+  (left, reason) = each(
+    (cola_lot(1, 3), "no room in the tote"),
+    (cola_lot(1, 2), "what's left would expire first"),
+    (cola_lot(1, -1), "out of stock"),
+    (cola_lot(0, 30), "out of stock"),
+  )
+  all_slots = [cola_slot("Gym", 9, 1, contents: 2), cola_slot("Gym", 9, 0, name: "A2")]
+  lots = [cola_lot(1, 2), left, cola_lot(5, -2), cola_lot(0, 40)]
+  expect packing_lists(sharing.share(all_slots, lots, day(0), Tote { room: 1 })) == """
+    == Gym: 1 item for 2027-01-06, tote 1 of 1 ==
+    Slot  Product  Count  Expires
+    A1    Cola         1  2027-01-08
+    Not full after loading:
+      A1  Cola  3 of 9  {reason}
+      A2  Cola  0 of 9  no sales
+
+    """
+}

@@ -1,4 +1,4 @@
-// totes SLOTS STOCK [--date DATE]
+// totes SLOTS STOCK [--date DATE] [--tote N]
 import cli
 import io
 import system
@@ -10,15 +10,19 @@ import ./names { caseless }
 import ./sharing
 import ./slots
 import ./spelling
+import ./totes { Room, Tote }
 
 // Prints a packing list for each vending machine, in loading order.
 data Options {
   slots: cli.File,  // CSV with the columns machine, slot, product, capacity, daily_sales, contents
   stock: cli.File,  // CSV with the columns product, quantity, expires
   date: Date?,      // the day that the machines are refilled, such as 2027-01-06 (default: today)
+  tote: Room?,      // the room in each machine's tote (default: no limit)
 }
 
-Options is cli.Cli { slots as "SLOTS", stock as "STOCK", date as "--date DATE" }
+Options is cli.Cli {
+  slots as "SLOTS", stock as "STOCK", date as "--date DATE", tote as "--tote N"
+}
 
 data BadInput { message: Text }
 
@@ -63,10 +67,11 @@ fn run(options: Options) -> Text {
   claim if succeeds {
     last inputs.read_slots returned all_slots
       and last inputs.read_stock returned lots
-      and last sharing.share(planned_slots, planned_lots, delivery, _) returned plan
+      and last sharing.share(planned_slots, planned_lots, delivery, planned_tote) returned plan
       and planned_slots == spelling.respell_slots(all_slots)
       and planned_lots == spelling.respell_lots(lots, all_slots)
       and (options.date is none or options.date == delivery)
+      and planned_tote?.room == options.tote
       and result == lists.packing_lists(plan)
   }
 
@@ -76,6 +81,7 @@ fn run(options: Options) -> Text {
     spelling.respell_slots(all_slots),
     spelling.respell_lots(lots, all_slots),
     options.date else today(),
+    options.tote.map(room => Tote { room }),
   )
   lists.packing_lists(plan)
 }

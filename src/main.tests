@@ -15,10 +15,10 @@ fn refused(message: Str) -> CommandResult {
 }
 
 // Runs the tool on two files that have these rows below their headers.
-fn run_on(slot_rows: [Text], stock_rows: [Text]) -> CommandResult {
+fn run_on(slot_rows: [Text], stock_rows: [Text], options: Str = "") -> CommandResult {
   write_file("slots", "machine,slot,product,capacity,daily_sales,contents\n" + slot_rows.join("\n"))
   write_file("stock", "product,quantity,expires\n" + stock_rows.join("\n"))
-  run_command("slots stock --date 2027-01-06")
+  run_command("slots stock --date 2027-01-06 {options}")
 }
 
 test "the example in the README" with scenarios {
@@ -300,5 +300,125 @@ test "several spaces in a name count as one, and print as one" with scenarios {
     """
   with_tool(() => {
     expect run_on(slot_rows, stock_rows) == CommandResult { stdout: expected }
+  })
+}
+
+test "a tote's room goes to what would run out first" with scenarios {
+  slot_rows: List<Text> = ["Gym,A1,Chips,10,1,2", "Gym,A2,Cola,24,4,2", "Gym,A3,Gum,10,0.5,6"]
+  stock_rows: List<Text> = ["Chips,50,2027-09-01", "Cola,50,2027-09-01", "Gum,50,2027-09-01"]
+  expected = """
+    == Gym: 11 items for 2027-01-06, tote 11 of 11 ==
+    Slot  Product  Count  Expires
+    A1    Chips        1  2027-09-01
+    A2    Cola        10  2027-09-01
+    Not full after loading:
+      A1  Chips   3 of 10  no room in the tote
+      A2  Cola   12 of 24  no room in the tote
+      A3  Gum     6 of 10  no room in the tote
+
+    """
+  with_tool(() => {
+    expect run_on(slot_rows, stock_rows, "--tote 11") == CommandResult { stdout: expected }
+  })
+}
+
+test "stock that doesn't fit one tote is there for the other machines" with scenarios {
+  slot_rows: List<Text> = ["Gym,A1,Cola,24,4,0", "Gym,A2,Chips,20,4,0", "Library,A1,Cola,24,1,0"]
+  stock_rows: List<Text> = ["Cola,15,2027-09-01", "Chips,50,2027-09-01"]
+  expected = """
+    == Gym: 12 items for 2027-01-06, tote 12 of 12 ==
+    Slot  Product  Count  Expires
+    A1    Cola         6  2027-09-01
+    A2    Chips        6  2027-09-01
+    Not full after loading:
+      A1  Cola   6 of 24  out of stock
+      A2  Chips  6 of 20  no room in the tote
+
+    == Library: 9 items for 2027-01-06, tote 9 of 12 ==
+    Slot  Product  Count  Expires
+    A1    Cola         9  2027-09-01
+    Not full after loading:
+      A1  Cola  9 of 24  out of stock
+
+    """
+  with_tool(() => {
+    expect run_on(slot_rows, stock_rows, "--tote 12") == CommandResult { stdout: expected }
+  })
+}
+
+test "room that a scarce product can't fill is there for the other products" with scenarios {
+  slot_rows: List<Text> = ["Gym,A1,Cola,24,4,0", "Gym,A2,Chips,10,1,0", "Pool,A1,Cola,24,4,0"]
+  stock_rows: List<Text> = ["Cola,4,2027-09-01", "Chips,50,2027-09-01"]
+  expected = """
+    == Gym: 10 items for 2027-01-06, tote 10 of 10 ==
+    Slot  Product  Count  Expires
+    A1    Cola         2  2027-09-01
+    A2    Chips        8  2027-09-01
+    Not full after loading:
+      A1  Cola   2 of 24  out of stock
+      A2  Chips  8 of 10  no room in the tote
+
+    == Pool: 2 items for 2027-01-06, tote 2 of 10 ==
+    Slot  Product  Count  Expires
+    A1    Cola         2  2027-09-01
+    Not full after loading:
+      A1  Cola  2 of 24  out of stock
+
+    """
+  with_tool(() => {
+    expect run_on(slot_rows, stock_rows, "--tote 10") == CommandResult { stdout: expected }
+  })
+}
+
+test "a tie for room goes to the faster seller, and then to the earlier product" with scenarios {
+  slot_rows: List<Text> = [
+    "Gym,A1,Cola,5,1,1",
+    "Gym,A2,Mix 10,5,1,0",
+    "Gym,A3,Mix 2,5,1,0",
+    "Gym,A4,Tea,5,2,0",
+    "Lab,A1,Cola,5,1,1",
+    "Lab,A2,Cola,5,1,5",
+    "Lab,B1,Tea,5,1,1",
+  ]
+  stock_rows: List<Text> = [
+    "Cola,20,2027-09-01",
+    "Mix 10,20,2027-09-01",
+    "Mix 2,20,2027-09-01",
+    "Tea,20,2027-09-01",
+  ]
+  expected = """
+    == Gym: 2 items for 2027-01-06, tote 2 of 2 ==
+    Slot  Product  Count  Expires
+    A3    Mix 2        1  2027-09-01
+    A4    Tea          1  2027-09-01
+    Not full after loading:
+      A1  Cola    1 of 5  no room in the tote
+      A2  Mix 10  0 of 5  no room in the tote
+      A3  Mix 2   1 of 5  no room in the tote
+      A4  Tea     1 of 5  no room in the tote
+
+    == Lab: 2 items for 2027-01-06, tote 2 of 2 ==
+    Slot  Product  Count  Expires
+    B1    Tea          2  2027-09-01
+    Not full after loading:
+      A1  Cola  1 of 5  no room in the tote
+      B1  Tea   3 of 5  no room in the tote
+
+    """
+  with_tool(() => {
+    expect run_on(slot_rows, stock_rows, "--tote 2") == CommandResult { stdout: expected }
+  })
+}
+
+test "a tote's room is a whole number from 1 to a billion" with scenarios {
+  with_tool(() => {
+    for room in ["0", "-1", "1.5", "ten", "1,000", "1000000001", "99999999999999999999", ""] {
+      outcome = run_command("slots stock --tote {room}")
+      expect outcome.exit_code == 2 and outcome.stdout == "" and outcome.stderr.contains("--tote")
+    }
+
+    expect run_command("slots stock --date 2027-01-06 --tote 1").stdout.contains(", tote 1 of 1 ==")
+    expect run_on(["Gym,A1,Cola,1200,9,0"], ["Cola,1200,2027-09-01"], "--tote 1000000000").stdout
+      .starts_with("== Gym: 1,200 items for 2027-01-06, tote 1200 of 1000000000 ==\n")
   })
 }

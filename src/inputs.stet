@@ -1,10 +1,11 @@
-// Reads the slots file and the stock file. Both are CSV, with their columns named in the first row.
+// Reads the slots, stock and sizes files. Each is CSV, with its columns named in the first row.
 import csv
 import time { Date }
 import unicode
 import ./names { caseless }
 import ./plans { Lot }
 import ./slots { Count, DailySales, Millionths, Slot }
+import ./totes { Room }
 
 // A mistake in a file, which stops the run: a list made from part of a route wouldn't be fair.
 pub data Mistake { line: Int, message: Text }
@@ -47,6 +48,21 @@ pub fn read_stock(text: Str) -> List<Lot> {
   })
 
   lots.values()
+}
+
+// Reads a file with the columns product and size. Returns the sizes by `caseless` product.
+pub fn read_sizes(text: Str) -> Map<Text, Room> {
+  var sizes = Map<Text, Room>(), first_lines = Map<Text, Int>()
+  each_row(text, ["product", "size"], row => {
+    (product, size) = (row.name("product"), row.room("size"))
+    if first_lines.put(caseless(product), row.line) is some(first_line) {
+      fail row.mistake("{product} is already on line {first_line}")
+    }
+
+    sizes[caseless(product)] = size
+  })
+
+  sizes
 }
 
 data Row { line: Int, cells: Map<Text, Text> }
@@ -143,6 +159,11 @@ fn Row.name(self, column: Str) -> Text {
 fn Row.count(self, column: Str) -> Count {
   if @cell(column).to_int() is some(number) and Count.of(number) is some(count) { return count }
   fail @mistake("{column} must be a whole number from 0 to 1000000000")
+}
+
+fn Row.room(self, column: Str) -> Room {
+  if @cell(column).to_int() is some(number) and Room.of(number) is some(room) { return room }
+  fail @mistake("{column} must be a whole number from 1 to 1000000000")
 }
 
 fn Row.date(self, column: Str) -> Date {

@@ -260,3 +260,27 @@ test "a damaged file is read or refused, with no panic" (position: u16, new_char
 
   expect found.size <= 2
 }
+
+fn sizes_mistake(rows: Str) -> Text {
+  _ = read_sizes("product,size\n" + rows) catch e { return "{e.line}: {e.message}" }
+  "no mistake"
+}
+
+test "sizes are read like the other files" {
+  text =
+    "\u{feff}Note, Size ,Product\r\n,,\r\nx, 1 ,Diet\u{a0} Cola\r\ny,1000000000,E\u{301}CLAIR\r\n"
+  expect read_sizes(text)
+    == Map.of_pairs([(caseless("diet cola"), 1), (caseless("éclair"), 1_000_000_000)])
+  expect read_sizes(stock_header) fails Mistake { line: 1, message: "there's no column named size" }
+  expect sizes_mistake(" ,3") == "2: product is blank"
+}
+
+test "a size that's malformed or out of range is refused" {
+  size = each("", "0", "-1", "1.5", "ten", "1000000001", "99999999999999999999")
+  expect sizes_mistake("Cola,{size}") == "2: size must be a whole number from 1 to 1000000000"
+}
+
+test "a product's second size is refused, even if it's the same" {
+  (again, shown) = each(("Café", "Café"), ("CAFÉ", "CAFÉ"), (" Cafe\u{301}", "Café"))
+  expect sizes_mistake("Café,3\nCafe,3\n\n{again},3") == "5: {shown} is already on line 2"
+}

@@ -1,4 +1,4 @@
-// totes SLOTS STOCK [--date DATE] [--tote N]
+// totes SLOTS STOCK [--date DATE] [--tote N [--sizes FILE]]
 import cli
 import io
 import system
@@ -8,20 +8,22 @@ import ./inputs
 import ./lists
 import ./names { caseless }
 import ./sharing
-import ./slots
+import ./slots { Slot }
 import ./spelling
 import ./totes { Room, Tote }
 
 // Prints a packing list for each vending machine, in loading order.
 data Options {
-  slots: cli.File,  // CSV with the columns machine, slot, product, capacity, daily_sales, contents
-  stock: cli.File,  // CSV with the columns product, quantity, expires
-  date: Date?,      // the day that the machines are refilled, such as 2027-01-06 (default: today)
-  tote: Room?,      // the room in each machine's tote (default: no limit)
-}
+  slots: cli.File,   // CSV with the columns machine, slot, product, capacity, daily_sales, contents
+  stock: cli.File,   // CSV with the columns product, quantity, expires
+  date: Date?,       // the day that the machines are refilled, such as 2027-01-06 (default: today)
+  tote: Room?,       // the room in each machine's tote (default: no limit)
+  sizes: cli.File?,  // CSV with the columns product, size (default: each item takes 1)
+} where sizes is none or tote is not none, "--sizes needs --tote"
 
 Options is cli.Cli {
   slots as "SLOTS", stock as "STOCK", date as "--date DATE", tote as "--tote N"
+  sizes as "--sizes FILE"
 }
 
 data BadInput { message: Text }
@@ -62,26 +64,51 @@ fn today() -> Date {
   local.to_local(Clock.now()).date
 }
 
+fn read_tote(options: Options, all_slots: [Slot]) -> Tote? {
+  room = try options.tote
+  file = options.sizes else return Tote { room }
+  listed = read_file(file, inputs.read_sizes)
+  sizes = totes.sizes_for(all_slots, listed) catch e {
+    fail BadInput { message: "{file.path()}: there's no size for {e.product}" }
+  }
+
+  Tote { room, sizes }
+}
+
 fn run(options: Options) -> Text {
   // The lists are those of the plan for what was read, on the day that was asked for.
   claim if succeeds {
     last inputs.read_slots returned all_slots
       and last inputs.read_stock returned lots
-      and last sharing.share(planned_slots, planned_lots, delivery, planned_tote) returned plan
+      and last sharing.share(planned_slots, planned_lots, delivery, _) returned plan
       and planned_slots == spelling.respell_slots(all_slots)
       and planned_lots == spelling.respell_lots(lots, all_slots)
       and (options.date is none or options.date == delivery)
-      and planned_tote?.room == options.tote
       and result == lists.packing_lists(plan)
+  }
+
+  // The tote has the room that was asked for. An item takes its product's listed size, or else 1.
+  claim before sharing.share(planned_slots, _, _, planned_tote) {
+    planned_tote?.room == options.tote
+      and if planned_tote is some(given) {
+        if options.sizes is none {
+          given.sizes.is_empty()
+        } else {
+          last inputs.read_sizes returned listed and every slot in planned_slots {
+            listed.get(caseless(slot.product)) == given.size_of(slot.product)
+          }
+        }
+      }
   }
 
   all_slots = read_file(options.slots, inputs.read_slots)
   lots = read_file(options.stock, inputs.read_stock)
+  tote = read_tote(options, all_slots)
   plan = sharing.share(
     spelling.respell_slots(all_slots),
     spelling.respell_lots(lots, all_slots),
     options.date else today(),
-    options.tote.map(room => Tote { room }),
+    tote,
   )
   lists.packing_lists(plan)
 }

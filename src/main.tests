@@ -4,9 +4,10 @@ import server/scenarios { CommandResult, run_command, start_command, write_file 
 
 const example_slots: [u8] = embed "../example/slots.csv"
 const example_stock: [u8] = embed "../example/stock.csv"
+const example_sizes: [u8] = embed "../example/sizes.csv"
 
 fn with_tool(scene: fn()) {
-  files = [("slots", example_slots), ("stock", example_stock)]
+  files = [("slots", example_slots), ("stock", example_stock), ("sizes", example_sizes)]
   scenarios.run(main, autostart: false, files: files, scene)
 }
 
@@ -420,5 +421,93 @@ test "a tote's room is a whole number from 1 to a billion" with scenarios {
     expect run_command("slots stock --date 2027-01-06 --tote 1").stdout.contains(", tote 1 of 1 ==")
     expect run_on(["Gym,A1,Cola,1200,9,0"], ["Cola,1200,2027-09-01"], "--tote 1000000000").stdout
       .starts_with("== Gym: 1,200 items for 2027-01-06, tote 1200 of 1000000000 ==\n")
+  })
+}
+
+test "the example with sizes in the README" with scenarios {
+  expected = """
+    == Gym: 14 items for 2027-01-06, tote 37 of 38 ==
+    Slot  Product   Count  Expires
+    A1    Cola          9  2027-09-01
+    A2    Sandwich      4  2027-01-08
+    A2    Sandwich      1  2027-01-12
+    Not full after loading:
+      A1  Cola      11 of 24  no room in the tote
+      A2  Sandwich    6 of 8  no room in the tote
+
+    == Library: 13 items for 2027-01-06, tote 37 of 38 ==
+    Slot  Product   Count  Expires
+    A1    Cola         11  2027-09-01
+    A2    Sandwich      2  2027-01-12
+    Not full after loading:
+      A1  Cola      12 of 24  no room in the tote
+      A2  Sandwich    4 of 8  what's left would expire first
+      B1  Gum        4 of 10  no sales
+
+    """
+  with_tool(() => {
+    expect run_command("slots stock --date 2027-01-06 --tote 38 --sizes sizes")
+      == CommandResult { stdout: expected }
+  })
+}
+
+test "each item takes its product's size, and one may be too large for any tote" with scenarios {
+  slot_rows: List<Text> = [
+    "Gym,A1,Chips,10,1,2", "Gym,A2,Cola,24,4,2", "Gym,A3,Gum,10,0.5,6", "Gym,A4,Water,10,2,0",
+    "Library,A1,Cola,24,1,24",
+  ]
+  stock_rows: List<Text> = [
+    "Chips,50,2027-09-01", "Cola,50,2027-09-01", "Gum,50,2027-09-01", "Water,50,2027-09-01",
+  ]
+  expected = """
+    == Gym: 7 items for 2027-01-06, tote 2000 of 2000 ==
+    Slot  Product  Count  Expires
+    A1    Chips        1  2027-09-01
+    A2    Cola         6  2027-09-01
+    Not full after loading:
+      A1  Chips  3 of 10  no room in the tote
+      A2  Cola   8 of 24  no room in the tote
+      A3  Gum    6 of 10  no room in the tote
+      A4  Water  0 of 10  no room in the tote
+
+    == Library: 0 items for 2027-01-06, tote 0 of 2000 ==
+
+    """
+  with_tool(() => {
+    write_file("sizes", "product,size\nCOLA,300\nchips,200\nGum,100\nWater,2001\nTea,250\n")
+    expect run_on(slot_rows, stock_rows, "--tote 2000 --sizes sizes")
+      == CommandResult { stdout: expected }
+  })
+}
+
+test "a product with no size, or with two, is refused" with scenarios {
+  with_tool(() => {
+    command = "slots stock --tote 38 --sizes sizes"
+    write_file("sizes", "product,size\nCola,3\nSandwich,2\n")
+    expect run_command(command) == refused("sizes: there's no size for Gum")
+    write_file("sizes", "product,size\nCola,3\nSandwich,2\ncola,3\nGum,1\n")
+    expect run_command(command) == refused("sizes:4: cola is already on line 2")
+    expect run_command("slots stock --tote 38 --sizes gone")
+      == refused("gone: no such file or folder")
+  })
+}
+
+test "the slots file's first product with no size is named, in that row's spelling" with scenarios {
+  slot_rows: List<Text> = [
+    "Lab,A1,Cola,5,1,0", "Lab,A2,tea,5,1,5", "Gym,A1,Gum,5,1,0", "Gym,A2,TEA,5,1,0",
+  ]
+  with_tool(() => {
+    write_file("sizes", "product,size\nCola,3\n")
+    expect run_on(slot_rows, ["Chips,5,2027-09-01"], "--tote 9 --sizes sizes")
+      == refused("sizes: there's no size for tea")
+    expect run_on(slot_rows[..1], ["Chips,5,2027-09-01"], "--tote 9 --sizes sizes").exit_code == 0
+  })
+}
+
+test "sizes without a tote are a mistake in the command" with scenarios {
+  with_tool(() => {
+    outcome = run_command("slots stock --sizes sizes")
+    expect outcome.exit_code == 2 and outcome.stdout == ""
+    expect outcome.stderr.contains("--sizes needs --tote")
   })
 }

@@ -191,7 +191,8 @@ const product_spellings: List<List<Text>> = [["COLA", "Cola", "cola"], ["SÜẞ"
 data Typed { name: Int, spelling: Int }
 data SlotRow { machine: Typed, slot: Typed, product: Typed, rest: Text }
 data StockRow { product: Typed, rest: Text }
-data Route { slots: List<SlotRow>, stock: List<StockRow> }
+data SizeRow { product: Typed, size: Int }
+data Route { slots: List<SlotRow>, stock: List<StockRow>, sizes: List<SizeRow>, tote: Int? }
 
 fn draw_name(edit rng: random.Rng, spellings: [List<Text>]) -> Typed {
   name = rng.below(spellings.size)
@@ -199,7 +200,11 @@ fn draw_name(edit rng: random.Rng, spellings: [List<Text>]) -> Typed {
 }
 
 fn draw_route(edit rng: random.Rng) -> Route {
-  var route = Route { slots: [], stock: [] }
+  sizes = List.filled_by(product_spellings.size, name => {
+    SizeRow { product: Typed { name, spelling: rng.below(3) }, size: 1 + rng.below(3) }
+  })
+
+  var route = Route { slots: [], stock: [], sizes, tote: none }
   for _ in 0..rng.between(2, 4) {
     route.slots.push(SlotRow {
       machine: draw_name(edit rng, machine_spellings),
@@ -225,7 +230,10 @@ fn Route.run(self) -> CommandResult {
     "{place},{row.product.text(product_spellings)},{row.rest}"
   })
 
-  run_on(slot_rows, @stock.map(row => "{row.product.text(product_spellings)},{row.rest}"))
+  size_rows = @sizes.map(row => "{row.product.text(product_spellings)},{row.size}")
+  write_file("sizes", "product,size\n" + size_rows.join("\n"))
+  options = if @tote is some(room) { "--tote {room} --sizes sizes" } else { "" }
+  run_on(slot_rows, @stock.map(row => "{row.product.text(product_spellings)},{row.rest}"), options)
 }
 
 // Changes to this name's first spelling in `column`, if it's there.
@@ -242,6 +250,7 @@ fn Route.tidied(take self) -> Route {
   }
 
   for edit row in @stock { row.product.follow(products) }
+  for edit row in @sizes { row.product.follow(products) }
   self
 }
 
@@ -253,7 +262,12 @@ fn Route.in_capitals(take self) -> Route {
   }
 
   for edit row in @stock { row.product.spelling = 0 }
+  for edit row in @sizes { row.product.spelling = 0 }
   self
+}
+
+fn machine_order(printed: Str) -> List<Text> {
+  printed.lines().filter(line => line.starts_with("==")).map(line => caseless(line.cut(':').0))
 }
 
 fn packed_by_product(printed: Str) -> List<Int> {
@@ -265,9 +279,9 @@ fn packed_by_product(printed: Str) -> List<Int> {
   })
 }
 
-test "capitals only choose the spelling, and the order of rows nothing" (seed: u64) with scenarios {
+fn expect_only_spelling_changes(seed: u64, tote: Int?) {
   var rng = random.new(seed)
-  var route = draw_route(edit rng)
+  var route = Route { ..draw_route(edit rng), tote }
   places = Set.of(route.slots.map(row => (row.machine.name, row.slot.name)))
   with_tool(() => {
     outcome = route.run()
@@ -276,12 +290,28 @@ test "capitals only choose the spelling, and the order of rows nothing" (seed: u
 
     expect outcome.stdout.count("==\n") == Set.of(route.slots.map(row => row.machine.name)).size
     expect outcome == route.tidied().run()
-    expect packed_by_product(outcome.stdout) == packed_by_product(route.in_capitals().run().stdout)
+
+    // With totes, the totals may depend on which machine is listed first. No spelling changes the
+    // order of the products.
+    in_capitals = route.in_capitals().run().stdout
+    if tote is none or machine_order(outcome.stdout) == machine_order(in_capitals) {
+      expect packed_by_product(outcome.stdout) == packed_by_product(in_capitals)
+    }
 
     rng.shuffle(edit route.slots)
     rng.shuffle(edit route.stock)
+    rng.shuffle(edit route.sizes)
     expect route.run() == outcome
   })
+}
+
+test "capitals only choose the spelling, and the order of rows nothing" (seed: u64) with scenarios {
+  expect_only_spelling_changes(seed, none)
+}
+
+test "with totes, capitals can also reorder names, but do no more" (seed: u64, room: u8)
+    with scenarios {
+  expect_only_spelling_changes(seed, 1 + Int(room) % 8)
 }
 
 test "several spaces in a name count as one, and print as one" with scenarios {

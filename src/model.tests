@@ -2,10 +2,11 @@
 // spec, in whole numbers of its own, and shares no logic with the planner.
 import random
 import time
-import ./plans { Lot, Plan }
+import ./plans { Lot, Plan, Refill }
 import ./samples { day }
 import ./sharing
 import ./slots { Count, DailySales, Millionths, Slot }
+import ./totes { Room, Tote }
 
 // Names that differ only by capitals or zeros are the likeliest to be mixed up.
 const machines: List<Text> = ["M2", "m2", "M02"]
@@ -107,9 +108,20 @@ fn by_machine(all_slots: [Slot], numbers: [Int]) -> List<Int> {
   totals
 }
 
+// A tote without room counts like a full slot.
+fn as_limited(plan: Plan, refill: Refill) -> Slot {
+  tote = plan.tote else return refill.slot
+  used = plan.refills
+    .filter(it => it.slot.machine == refill.slot.machine)
+    .sum(it => it.batches.sum(batch => Int(batch.count)) * tote.sizes[it.slot.product])
+
+  has_room = used + tote.sizes[refill.slot.product] <= tote.room
+  if has_room { refill.slot } else { Slot { ..refill.slot, capacity: refill.filled } }
+}
+
 fn expect_best_sharing(route: Route, plan: Plan, product: Str) {
   refills = plan.refills.filter(it => it.slot.product == product and it.slot.daily_sales > 0)
-  all_slots = refills.map(refill => refill.slot)
+  all_slots = refills.map(refill => as_limited(plan, refill))
   counts = refills.map(refill => refill.batches.sum(batch => Int(batch.count)))
   days_left = route.lots
     .filter(lot => lot.product == product)
@@ -145,6 +157,18 @@ test "no other way to pack is fuller or fairer" (seed: u64) {
     for _ in 0..20 {
       route = small_route(edit rng, precision)
       plan = sharing.share(route.slots, route.lots, day(0))
+      for product in products { expect_best_sharing(route, plan, product) }
+    }
+  }
+}
+
+test "with totes, no other way is fuller or fairer where there's still room" (seed: u64) {
+  var rng = random.new(seed)
+  for precision in Precision.all {
+    for _ in 0..10 {
+      route = small_route(edit rng, precision)
+      sizes = Map.of(products, product => (product, Room(1 + rng.below(2))))
+      plan = sharing.share(route.slots, route.lots, day(0), Tote { room: 1 + rng.below(5), sizes })
       for product in products { expect_best_sharing(route, plan, product) }
     }
   }

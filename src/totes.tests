@@ -1,0 +1,198 @@
+// Checks the planner's use of totes on small routes. This is written from the rules for totes, in
+// whole numbers of its own, and shares no logic with the planner.
+import random
+import time
+import ./lists
+import ./plans { Lot, Plan }
+import ./samples { day }
+import ./sharing
+import ./slots { Millionths }
+
+// Each is in order as people count, which isn't the order by character code.
+const machines: List<Text> = ["m2", "M9", "M10"]
+const products: List<Text> = ["cola", "Mix 2", "Mix 10"]
+
+// The slots are in order of machine and name, as a plan's are.
+data Route { slots: List<Slot>, lots: List<Lot>, tote: Tote }
+
+// The sales are whole halves, so that supplies often tie.
+fn small_route(edit rng: random.Rng) -> Route {
+  sizes = Map.of(products, product => (product, Room(1 + rng.below(4))))
+  var route = Route { slots: [], lots: [], tote: Tote { room: 1 + rng.below(20), sizes } }
+  for machine in machines {
+    for number in 0..rng.below(5) {
+      contents = rng.below(4)
+      route.slots.push(Slot {
+        machine,
+        name: "A{8 + number}",
+        product: products[rng.below(3)],
+        capacity: contents + rng.below(6),
+        daily_sales: Millionths.units(rng.below(5) * 500_000),
+        contents,
+      })
+    }
+  }
+
+  for _ in 0..rng.below(9) {
+    product = products[rng.below(3)]
+    route.lots.push(Lot { product, expires: day(rng.below(8) - 1), quantity: rng.below(7) })
+  }
+
+  route
+}
+
+fn Route.plan(self) -> Plan { sharing.share(@slots, @lots, day(0), @tote) }
+
+// The days left on each slot's new items, from front to back.
+type Loaded = List<List<Int>>
+
+fn loaded_by(plan: Plan) -> Loaded {
+  plan.refills.map(refill => refill.batches.flat_map(batch => {
+    List.filled(batch.count, time.days_between(day(0), plan.lots[batch.lot].expires))
+  }))
+}
+
+fn Route.places(self) -> List<Int> { List.filled_by(@slots.size, at => at) }
+
+fn Route.halves(self, at: Int) -> Int { @slots[at].daily_sales.units / 500_000 }
+
+fn Route.size(self, at: Int) -> Int { @tote.sizes[@slots[at].product] }
+
+fn Route.held(self, loaded: Loaded, at: Int) -> Int { @slots[at].contents + loaded[at].size }
+
+fn Route.used(self, loaded: Loaded, machine: Str) -> Int {
+  @places().filter(at => @slots[at].machine == machine).sum(at => loaded[at].size * @size(at))
+}
+
+fn Route.spare_room(self, loaded: Loaded, at: Int) -> Int {
+  @tote.room - @used(loaded, @slots[at].machine)
+}
+
+// A machine sells at most 16 halves a day, and each number up to that divides this one.
+const ticks = 720_720
+
+// Returns how long this slot's product lasts in its machine with `spared` fewer, and its sales
+// there.
+fn Route.supply(self, loaded: Loaded, at: Int, spared: Int = 0) -> (Int, Int) {
+  peers = @places().filter(other => {
+    @slots[other].machine == @slots[at].machine
+      and @slots[other].product == @slots[at].product
+      and @halves(other) > 0
+  })
+
+  halves = peers.sum(other => @halves(other))
+  ((peers.sum(other => @held(loaded, other)) - spared) * ticks / halves, halves)
+}
+
+// Returns the days left on the warehouse's oldest item that this slot could take, tote aside.
+fn Route.oldest_for(self, loaded: Loaded, at: Int) -> Int? {
+  slot = @slots[at]
+  if @halves(at) == 0 or @held(loaded, at) == slot.capacity { return none }
+  packed = @places().filter(it => @slots[it].product == slot.product).flat_map(it => loaded[it])
+  stock = @lots
+    .filter(lot => lot.product == slot.product)
+    .flat_map(lot => List.filled(lot.quantity, time.days_between(day(0), lot.expires)))
+
+  stock
+    .filter(days => stock.count(it => it == days) > packed.count(it => it == days))
+    .filter(days => @held(loaded, at) * 2 <= days * @halves(at))
+    .min()
+}
+
+fn place_in(names: [Text], name: Str) -> Int { names.find(name) else panic("the route has it") }
+
+// Looks at every slot again for each item.
+fn Route.pack_slowly(self) -> Loaded {
+  var loaded = List.filled(@slots.size, List<Int>())
+  loop {
+    takers = @places().filter(at => {
+      @oldest_for(loaded, at) is not none and @size(at) <= @spare_room(loaded, at)
+    })
+
+    next = takers.min_by(at => {
+      (lasts, sales) = @supply(loaded, at)
+      names = (place_in(machines, @slots[at].machine), place_in(products, @slots[at].product))
+      ((lasts, -sales, names), (@held(loaded, at) * ticks / @halves(at), -@halves(at), at))
+    }) else return loaded
+
+    days = @oldest_for(loaded, next) else panic("it can take one")
+    loaded[next].push(days)
+  }
+}
+
+test "the plan is the one that's made by following the rules slowly" (seed: u64) {
+  var rng = random.new(seed)
+  for _ in 0..10 {
+    route = small_route(edit rng)
+    expected = route.pack_slowly()
+    expect loaded_by(route.plan()) == expected
+
+    var shuffled = copy route
+    rng.shuffle(edit shuffled.slots)
+    rng.shuffle(edit shuffled.lots)
+    expect loaded_by(shuffled.plan()) == expected
+  }
+}
+
+test "no tote is overfilled, and its room goes to what would run out first" (seed: u64) {
+  var rng = random.new(seed)
+  for _ in 0..20 {
+    route = small_route(edit rng)
+    loaded = loaded_by(route.plan())
+    for at in route.places() {
+      spare = route.spare_room(loaded, at)
+      expect spare >= 0
+      if route.oldest_for(loaded, at) is none { continue }
+
+      expect route.size(at) > spare
+      for other in route.places() {
+        if route.slots[other].machine != route.slots[at].machine { continue }
+        if loaded[other].size > 0
+            and route.supply(loaded, other, 1).0 > route.supply(loaded, at).0 {
+          expect route.size(at) > spare + route.size(other)
+        }
+      }
+    }
+  }
+}
+
+test "the lists show the room used, and blame the tote for just what it kept out" (seed: u64) {
+  var rng = random.new(seed)
+  route = small_route(edit rng)
+  loaded = loaded_by(route.plan())
+  for list in lists.packing_lists(route.plan()).split_text("\n\n") {
+    if list.is_empty() { continue }
+    machine = list.trim_prefix("== ").cut(':').0
+    expect list.contains(", tote {route.used(loaded, machine)} of {route.tote.room} ==")
+
+    blamed = list.lines().filter(line => line.ends_with("no room in the tote"))
+    expect blamed.map(line => copy line.trim().cut(' ').0)
+      == route.places()
+        .filter(
+          at => route.slots[at].machine == machine and route.oldest_for(loaded, at) is not none
+        )
+        .map(at => route.slots[at].name)
+  }
+}
+
+test "a tote that holds each of the lists, even with no room to spare, changes only the titles" (
+  seed: u64,
+) {
+  var rng = random.new(seed)
+  for _ in 0..10 {
+    var route = small_route(edit rng)
+    unlimited = sharing.share(route.slots, route.lots, day(0))
+    needed = machines.map(machine => route.used(loaded_by(unlimited), machine))
+    route.tote.room = max(needed.max() else 0, 1) + rng.below(2)
+
+    var expected = lists.packing_lists(unlimited).lines().map(line => copy line)
+    for edit line in expected {
+      if line.starts_with("== ") {
+        used = route.used(loaded_by(unlimited), line.trim_prefix("== ").cut(':').0)
+        line = "{line.trim_suffix(" ==")}, tote {used} of {route.tote.room} =="
+      }
+    }
+
+    expect lists.packing_lists(route.plan()).lines().map(line => copy line) == expected
+  }
+}

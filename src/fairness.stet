@@ -62,6 +62,21 @@ pub spec fn uses_oldest_first(plan: Plan) -> Bool {
   }
 }
 
+// If a slot could hold an item that's left in the warehouse, that item wouldn't fit its tote in
+// place of a packed one whose product, even without that one, would last longer in the machine.
+pub spec fn gives_room_to_the_neediest(plan: Plan) -> Bool {
+  plan.tote is none or every giver in plan.refills {
+    every at, taker in plan.refills {
+      if giver.batches.size > 0
+          and giver.slot.machine == taker.slot.machine
+          and wants_more(plan, at)
+          and fits_instead(plan, giver.slot, taker.slot) {
+        has_no_more(plan.refills, giver.slot, 1, taker.slot)
+      }
+    }
+  }
+}
+
 // The next two are about the harm that those rules are meant to prevent. They don't mention days of
 // supply, or the order in which dates are used.
 
@@ -123,6 +138,13 @@ pub spec fn fits(plan: Plan, slot: Slot) -> Bool {
   plans.used_in(plan, slot.machine) + plans.item_size(tote, slot) <= tote.room
 }
 
+// Says whether it would have, with one less of the product of `packed`.
+pub spec fn fits_instead(plan: Plan, packed: Slot, slot: Slot) -> Bool {
+  tote = plan.tote else return true
+  plans.used_in(plan, slot.machine) - plans.item_size(tote, packed) + plans.item_size(tote, slot)
+    <= tote.room
+}
+
 // Says whether the slot of `plan.refills[at]` could take one more item, if it were of `lot`.
 pub spec fn could_take(plan: Plan, at: Int, lot: Int) -> Bool {
   could_hold(plan, at, lot) and fits(plan, plan.refills[at].slot)
@@ -133,6 +155,11 @@ pub spec fn could_hold(plan: Plan, at: Int, lot: Int) -> Bool {
   0 <= at < plan.refills.size
     and plan.refills[at].filled < plan.refills[at].slot.capacity
     and suits(plan, lot, plan.refills[at].slot, plan.refills[at].filled)
+}
+
+// Says whether this slot could hold an item that's left in the warehouse.
+pub spec fn wants_more(plan: Plan, at: Int) -> Bool {
+  any lot in 0..plan.lots.size { plan.left[lot] > 0 and could_hold(plan, at, lot) }
 }
 
 // Says whether this slot or its tote is full, or else it can take nothing that's left in the

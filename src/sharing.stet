@@ -65,6 +65,9 @@ pub fn share(all_slots: [Slot], lots: [Lot], delivery: Date, tote: Tote? = none)
   claim fairness.leaves_nothing_usable(result) and fairness.uses_oldest_first(result)
   claim fairness.packs_the_most(result)
 
+  // A tote's room goes to what would run out first.
+  claim fairness.gives_room_to_the_neediest(result)
+
   plan = share_in_order(order.by_name(all_slots), order.oldest_first(lots), delivery, tote)
   proof fairness.fair_plans_starve_no_machine(plan)
   proof fairness.nothing_is_fuller(plan)

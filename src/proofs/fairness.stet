@@ -51,11 +51,13 @@ pub proof fn peers_are_done(plan: Plan, at: Int) {
   }
 }
 
-// Says whether this slot's machine has the fewest days of supply, of those that can be served.
+// Says whether this slot's machine has the fewest days of supply, of those that can be served. With
+// totes, that's of any product.
 pub spec fn is_neediest(plan: Plan, at: Int) -> Bool {
   refill = plan.refills.get(at) else return false
   every index, other in plan.refills {
-    if other.slot.product == refill.slot.product and not is_done(plan, index) {
+    if (other.slot.product == refill.slot.product or plan.tote is not none)
+        and not is_done(plan, index) {
       has_no_more(plan.refills, refill.slot, 0, other.slot)
     }
   }
@@ -152,6 +154,54 @@ proof fn item_stays_fair(
     prove has_no_more(before.refills, served, 0, to)
     peers_share_totals(before.refills, from, served)
   } else {
+    prove has_no_more(before.refills, from, 1, to)
+  }
+}
+
+pub proof fn room_stays_well_used(before: Plan, after: Plan, at: Int, lot: Int) {
+  require plans.adds_one(before, after, at, lot) and could_take(before, at, lot)
+  require is_neediest(before, at) and gives_room_to_the_neediest(before)
+  claim gives_room_to_the_neediest(after)
+
+  if after.tote is not none {
+    prove every giver, from in after.refills {
+      every taker, to in after.refills {
+        if from.batches.size > 0
+            and from.slot.machine == to.slot.machine
+            and wants_more(after, taker)
+            and fits_instead(after, from.slot, to.slot) {
+          has_no_more(after.refills, from.slot, 1, to.slot)
+        }
+      }
+    } by {
+      item_deserves_room(before, after, at, lot, giver, taker)
+    }
+  }
+}
+
+proof fn item_deserves_room(before: Plan, after: Plan, at: Int, lot: Int, giver: Int, taker: Int) {
+  require plans.adds_one(before, after, at, lot) and could_take(before, at, lot)
+  require is_neediest(before, at) and gives_room_to_the_neediest(before) and before.tote is not none
+  require 0 <= giver < after.refills.size and after.refills[giver].batches.size > 0
+  require 0 <= taker < after.refills.size and wants_more(after, taker)
+  require after.refills[giver].slot.machine == after.refills[taker].slot.machine
+  require fits_instead(after, after.refills[giver].slot, after.refills[taker].slot)
+  claim has_no_more(after.refills, after.refills[giver].slot, 1, after.refills[taker].slot)
+
+  (served, from, to) =
+    (before.refills[at].slot, before.refills[giver].slot, before.refills[taker].slot)
+  prove wants_more(before, taker)
+  totals_grow(before, after, at, lot, from)
+  totals_grow(before, after, at, lot, to)
+  prove machine_sales(before.refills, from) >= 0
+  if are_peers(from, served) {
+    // The taker's item fitted until this one was packed, so it had no less supply than the giver.
+    prove fits(before, to)
+    prove not is_done(before, taker)
+    prove has_no_more(before.refills, served, 0, to)
+    peers_share_totals(before.refills, from, served)
+  } else {
+    prove fits_instead(before, from, to)
     prove has_no_more(before.refills, from, 1, to)
   }
 }

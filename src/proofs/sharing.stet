@@ -6,6 +6,7 @@ spec fn keeps_rules(plan: Plan) -> Bool {
     and fairness.uses_oldest_first(plan)
     and fairness.is_even_within_machines(plan)
     and fairness.is_fair(plan)
+    and fairness.gives_room_to_the_neediest(plan)
 }
 
 spec fn sells(plan: Plan, at: Int, turn: Turn) -> Bool {
@@ -289,5 +290,6 @@ proof fn item_keeps_rules(before: Plan, after: Plan, home: Int, at: Int, lot: In
   fairness.machines_stay_even(before, after, at, lot)
   fairness.done_stays_done(before, after, at, lot)
   fairness.stays_fair(before, after, at, lot)
+  fairness.room_stays_well_used(before, after, at, lot)
   fairness.totals_grow(before, after, at, lot, slot)
 }

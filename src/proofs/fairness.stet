@@ -86,8 +86,6 @@ proof fn dates_never_fall(plan: Plan, at: Int, lot: Int, giver: Int, index: Int)
   claim days_left(plan, plan.refills[giver].batches[index].lot) <= days_left(plan, lot)
 
   (refill, next) = (plan.refills[giver], plan.refills[at])
-  ahead = plans.held_after(refill.slot, refill.batches[..index])
-  prove ahead <= refill.filled - 1
   prove lasts_no_longer(
     refill.filled - 1,
     refill.slot.daily_sales.units,
@@ -95,7 +93,6 @@ proof fn dates_never_fall(plan: Plan, at: Int, lot: Int, giver: Int, index: Int)
     next.slot.daily_sales.units,
   )
   prove plans.sells_in_time(refill.slot, refill.filled - 1, days_left(plan, lot))
-  prove suits(plan, lot, refill.slot, ahead)
 }
 
 pub proof fn stays_fair(before: Plan, after: Plan, at: Int, lot: Int) {
@@ -197,11 +194,9 @@ proof fn item_deserves_room(before: Plan, after: Plan, at: Int, lot: Int, giver:
   if are_peers(from, served) {
     // The taker's item fitted until this one was packed, so it had no less supply than the giver.
     prove fits(before, to)
-    prove not is_done(before, taker)
     prove has_no_more(before.refills, served, 0, to)
     peers_share_totals(before.refills, from, served)
   } else {
-    prove fits_instead(before, from, to)
     prove has_no_more(before.refills, from, 1, to)
   }
 }

@@ -124,7 +124,7 @@ proof fn old_items_balance(plan: Plan, other: Plan, product: Str, newest: Int, s
   if size > 0 {
     old_items_balance(plan, other, product, newest, size - 1)
     one_more_lot(plan, newest, size - 1, plan.refills)
-    one_more_lot(plan, newest, size - 1, other.refills)
+    one_more_lot(plan, newest, size - 1, other.refills)  // The lot counts in both plans.
   }
 }
 
@@ -145,8 +145,6 @@ proof fn leaves_the_least(plan: Plan, other: Plan, product: Str) {
     prove old_packed(plan, newest, size, other.refills)
       <= old_packed(plan, newest, size, plan.refills)
     old_items_balance(plan, other, product, newest, size)
-  } else {
-    prove left_over(plan, product) == 0
   }
 }
 

@@ -17,7 +17,7 @@ data Options {
   slots: cli.File,   // CSV with the columns machine, slot, product, capacity, daily_sales, contents
   stock: cli.File,   // CSV with the columns product, quantity, expires
   date: Date?,       // the day that the machines are refilled, such as 2027-01-06 (default: today)
-  tote: Room?,       // the room in each machine's tote (default: no limit)
+  tote: Room?,       // the room in each machine's tote, if it's limited
   sizes: cli.File?,  // CSV with the columns product, size (default: each item takes 1)
 } where sizes is none or tote is not none, "--sizes needs --tote"
 

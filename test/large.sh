@@ -1,83 +1,11 @@
 #!/bin/sh
 # Plans 5,000 machines of 60 slots, with 200 products that each have 30 dates.
 set -eu
+. "$(dirname "$0")/large_route.sh"
 
-awk 'BEGIN {
-  print "machine,slot,product,capacity,daily_sales,contents"
-  for (m = 0; m < 5000; m++) for (s = 0; s < 60; s++)
-    printf "M%d,A%d,P%d,20,%d.%d,%d\n", m, s, (m * 7 + int(s / 2)) % 200, (m + s) % 4, m % 10, (m * s) % 7
-}' > slots.csv
-awk 'BEGIN {
-  print "product,quantity,expires"
-  for (p = 0; p < 200; p++) for (d = 1; d <= 30; d++) printf "P%d,%d,2027-01-%02d\n", p, p * 9, d
-}' > stock.csv
 "$PROGRAM" slots.csv stock.csv --date 2027-01-06 > lists
+check_lists 0 2000000
 
-# Checks the printed lines against the two files and the rules in NOTES.md, and that every machine
-# has a list. A `group` is one machine's slots of one product, leaving out those with no sales.
-awk -F '[ ,:]+' '
-  function refuse(why) { print why; failed = 1; exit 1 }
-  function days_left(date) { return substr(date, 9) - 6 }
-  function days_needed(at, ahead) { return int((ahead * 10 + tenths[at] - 1) / tenths[at]) }
-  FNR == 1 && FILENAME != "lists" { next }
-  FILENAME == "slots.csv" {
-    at = line_of[$1, $2] = FNR; product[at] = $3
-    capacity[at] = $4 + 0; tenths[at] = int($5 * 10 + 0.5); held[at] = $6 + 0
-    if (!(($1, $3) in first_line)) first_line[$1, $3] = FNR
-    group[at] = first_line[$1, $3]
-    if (tenths[at] > 0) { items[group[at]] += $6; sales[group[at]] += tenths[at] }
-    next
-  }
-  FILENAME == "stock.csv" { left[$1, days_left($3)] = $2; next }
-  /^==/ { gsub(/,/, ""); machine = $2; machines++; promised += $3 }  # A total may be "1,044".
-  /^A/ {
-    at = line_of[machine, $1]; days = days_left($4)
-    if ($2 != product[at]) refuse("wrong product: " $0)
-    if (tenths[at] == 0) refuse("no sales: " $0)
-    could_swap[$2, days_needed(at, held[at]), days] = 1
-    held[at] += $3; left[$2, days] -= $3; packed += $3; items[group[at]] += $3
-    if (days >= newest[group[at]] + 0) newest[group[at]] = days
-    if (held[at] > capacity[at]) refuse("overfilled: " $0)
-    if (left[$2, days] < 0) refuse("more than the warehouse has: " $0)
-    if (days_needed(at, held[at] - 1) > days) refuse("stale: " $0)
-  }
-  END {
-    if (failed) exit 1
-
-    # The longest date that is left of each product, or -1.
-    for (at = 2; at in product; at++) longest[product[at]] = -1
-    for (key in left) {
-      split(key, part, SUBSEP)
-      if (left[key] > 0 && part[2] + 0 > longest[part[1]]) longest[part[1]] = part[2] + 0
-    }
-
-    for (key in could_swap) {
-      split(key, part, SUBSEP)
-      if (part[2] + 0 <= longest[part[1]] && longest[part[1]] < part[3] + 0)
-        refuse("leftover " part[1] " could be swapped for a longer date")
-    }
-
-    # For each date, the most supply that a group would keep if it gave up such an item or a newer.
-    for (at = 2; at in product; at++) if (at in newest) {
-      supply = (items[at] - 1) / sales[at]
-      for (days = newest[at]; days >= 0 && supply > spare[product[at], days]; days--)
-        spare[product[at], days] = supply
-    }
-
-    for (at = 2; at in product; at++) if (tenths[at] > 0 && held[at] < capacity[at]) {
-      short++; days = days_needed(at, held[at])
-      if (days <= longest[product[at]]) refuse("left short, with stock to fill it: line " at)
-      if (items[group[at]] / sales[group[at]] < spare[product[at], days]) refuse("unfair: line " at)
-    }
-
-    print machines " lists, with " packed " items and " short " slots left short"
-    exit machines != 5000 || packed != promised || packed < 2000000 || short < 100000
-  }
-' slots.csv stock.csv lists
-
-for file in slots stock; do
-  { head -n 1 $file.csv; tail -n +2 $file.csv | sort -r; } > shuffled-$file.csv
-done
 "$PROGRAM" shuffled-slots.csv shuffled-stock.csv --date 2027-01-06 | cmp - lists
 
 # Each machine and product keeps some rows in capitals, so that's still how they're printed.

@@ -30,6 +30,11 @@ END
 expect_exit 0 "$PROGRAM" slots.csv stock.csv --date 2027-01-06
 diff expected out
 
+# The program has to be allowed to read the sizes too.
+printf 'product,size\nMilk,2\n' > sizes.csv
+expect_exit 0 "$PROGRAM" slots.csv stock.csv --date 2027-01-06 --tote 5 --sizes sizes.csv
+expect_text out '== Gym: 2 items for 2027-01-06, tote 4 of 5 =='
+
 # With no date, the program has to be allowed to read the machine's time zone.
 expect_exit 0 "$PROGRAM" slots.csv stock.csv
 expect_text out '== Gym: '

@@ -33,8 +33,37 @@ the older sandwiches, which would expire behind the two that it has.
 the night before. The exit code is 0 if the lists were printed, even with slots left short, 2 for a
 mistake in the command or a file, and 3 if the lists couldn't be written.
 
+## Fitting the totes
+A list can be any size, unless `--tote N` gives the room in every machine's tote, from 1 to a
+billion. Each packed item takes 1, or its product's size if you add `--sizes FILE`. What's already
+in the machine takes none. In example/sizes.csv, a cola takes 3, a sandwich 2 and gum 1:
+
+    tmp/main example/slots.csv example/stock.csv --date 2027-01-06 --tote 38 --sizes example/sizes.csv
+
+    == Gym: 14 items for 2027-01-06, tote 37 of 38 ==
+    Slot  Product   Count  Expires
+    A1    Cola          9  2027-09-01
+    A2    Sandwich      4  2027-01-08
+    A2    Sandwich      1  2027-01-12
+    Not full after loading:
+      A1  Cola      11 of 24  no room in the tote
+      A2  Sandwich    6 of 8  no room in the tote
+
+    == Library: 13 items for 2027-01-06, tote 37 of 38 ==
+    Slot  Product   Count  Expires
+    A1    Cola         11  2027-09-01
+    A2    Sandwich      2  2027-01-12
+    Not full after loading:
+      A1  Cola      12 of 24  no room in the tote
+      A2  Sandwich    4 of 8  what's left would expire first
+      B1  Gum        4 of 10  no sales
+
+The gym's tote runs out at about three days of each product, and the cola that doesn't fit there
+goes to the library. A slot's reason is "no room in the tote" if the warehouse ends up with an item
+that would stay fresh at its back. `--sizes` without `--tote` is a mistake in the command.
+
 ## The files
-Both are CSV in UTF-8, with the columns named in the first row, in any order. Other columns are
+All are CSV in UTF-8, with the columns named in the first row, in any order. Other columns are
 ignored. Counts are whole numbers from 0 to a billion. An export with semicolons, with only CR
 between lines, or in another encoding is refused: save the file again as comma-separated UTF-8, with
 LF or CRLF line ends.
@@ -53,20 +82,27 @@ LF or CRLF line ends.
 | `quantity` | How many the warehouse has with this date. |
 | `expires` | The last day that they're good, such as 2027-03-31. Use a far date for goods that keep. |
 
+| Sizes file | |
+|-|-|
+| `product` | Its name, listed once. Every product in the slots file needs a row, and others are fine. |
+| `size` | The room that one item takes, a whole number from 1 to a billion. |
+
 **Valid input is trusted,** so these are all taken as given: a `--date` in the past packs stock that
 has expired since, a stock row that's pasted twice counts twice, and a file that's cut short inside
 its last number is read with the smaller number.
 
 ## Names
 Two names of a machine, a slot or a product are one if they differ only by capitals, within a file
-or between the two. That goes letter for letter, in any alphabet: `É` is `é`, but `ß` isn't `ss`.
+or between files. That goes letter for letter, in any alphabet: `É` is `é`, but `ß` isn't `ss`.
 Several spaces in a row count as one, and print as one.
 
 Names that differ in another way that shows are still two, such as `A1` and `A01`, or `Cafe` and
 `Café`. The Turkish `ı` and `İ` match only themselves, so `Işık` and `IŞIK` are two as well.
 
 The lists use the slots file's spelling. If it spells a machine or a product in several ways, they
-use the one that comes first by character code: `GYM`, then `Gym`, then `gym`.
+use the one that comes first by character code: `GYM`, then `Gym`, then `gym`. Ties go by that
+printed name, so with `--tote`, capitals that change the order of two names can change the totals
+that are packed.
 
 ## How it decides
 - **Freshness.** An item's wait is the number of items ahead of it, old and new, divided by the
@@ -77,18 +113,24 @@ use the one that comes first by character code: `GYM`, then `Gym`, then `gym`.
   that product, so its slots of one product count together. Each item goes to the machine with the
   fewest that can still take one, and there to the slot that would run out first. It's the oldest
   item that would stay fresh in that slot. An empty machine comes first, however slowly it sells.
+- **Totes.** All products are shared out together: each item goes to the machine and product with
+  the fewest days of supply that can still take one, which includes fitting the tote. When an item
+  doesn't fit, smaller products may still use the room. Where totes run out of room, even days of
+  supply come before packing the most items.
 
 ## What's proved, and what's tested
-The proofs start from the slots and the stock as they were read, and end at the rows of the printed
-lists. They cover every run that prints lists. That good files do get lists, without a refusal or a
-panic, is only tested.
+The proofs start from the slots, the stock and the sizes as they were read, and end at the rows of
+the printed lists. They cover every run that prints lists. That good files do get lists, without a
+refusal or a panic, is only tested.
 
 Proved, that the plan is safe (src/plans.stet):
 - Each packed item is its slot's product, and reaches the front in date, by the rule above.
 - No slot is filled past its capacity.
 - Each item in stock is either packed once or left in the warehouse.
+- No machine's items take more room than its tote has.
 
-Proved, that it's shared well (`share` in src/sharing.stet, with the rules in src/fairness.stet):
+Proved, that it's shared well (`share` in src/sharing.stet, with the rules in src/fairness.stet).
+Here a slot counts as full if the plan leaves its tote without room for one more of its product:
 - No packed item could be moved to the back of a slot in a machine with fewer days of supply than
   its own would have without it, unless room or freshness rules that out. The same goes for a
   machine's slots.
@@ -96,7 +138,10 @@ Proved, that it's shared well (`share` in src/sharing.stet, with the rules in sr
   more than one. A slot with no sales gets nothing.
 - Nothing that's left in the warehouse could go in a slot that sells, or take the place of a newer
   item. No other safe way to fill the slots that sell packs more of any product.
-- The order of the slots and of the stock changes nothing in the plan.
+- If only its tote keeps a slot from taking an item that's left in the warehouse, that item wouldn't
+  fit in place of any one packed item whose product, even without that one, would last longer in
+  that machine.
+- Without `--sizes`, the order of the slots and of the stock changes nothing in the plan.
 
 Proved, that a name is one name (src/main.stet and src/spelling.stet). Telling which names differ
 only by capitals is the job of `names.caseless`, which is only tested. Given that:
@@ -107,18 +152,25 @@ only by capitals is the job of `names.caseless`, which is only tested. Given tha
 
 Proved, that the lists are the plan (src/lists.stet and src/main.stet):
 - Each machine has one list. Its rows are the items planned for that machine, each once, slot by
-  slot and from front to back, and its title has their total.
-- A product's reason for being short is "what's left would expire first" if the warehouse has some
-  that's good on the delivery day, and "out of stock" if it has none, unless it isn't in the file.
+  slot and from front to back, and its title has their total. With `--tote`, it has the room that
+  they take, and the tote's.
+- Apart from the tote, a product's reason for being short is "what's left would expire first" if the
+  warehouse has some that's good on the delivery day, and "out of stock" if it has none, unless it
+  isn't in the file.
 - The lists are for the slots and stock that were read, and the date that was given. They're written
   once, as they were made.
+- The tote has the room that was given. With `--sizes`, each slot's product has the size that was
+  read for it, and otherwise 1.
 
 Only tested:
 - That it wouldn't be fairer to move an item in ahead of another slot's new items, or to exchange
   several at once. src/model.tests compares the plan with every other way to pack thousands of
   small routes.
 - That changing capitals changes neither whether the files are accepted nor the total packed of each
-  product. src/main.tests tries that on generated files.
+  product, unless it reorders names under `--tote`. src/main.tests tries that on generated files,
+  and also that the order of the rows changes nothing with `--sizes`.
+- That a tote which holds each of the lists changes only the titles. src/totes.tests tries that, and
+  compares the plan with one that's made by following the rules for totes slowly.
 - Who wins a tie, the order of names such as A2 and A10, and which day is today.
 - Reading the files' cells, treating names that look the same as one, adding up the stock's rows,
   and refusing a mistake.
@@ -128,4 +180,5 @@ Only tested:
 test/large.sh checks the printed lists for 5,000 machines of 60 slots against rules 1 to 6 in
 NOTES.md, and that mixed capitals give the same lists. Planning those takes about 2 seconds. The
 time grows with the number of items packed, and test/dates.sh checks that thousands of dates in the
-stock file add little to it.
+stock file add little to it. test/large_totes.sh checks the same route with totes, against rules 9
+to 11 too, and planning it takes 3 to 5 seconds.

@@ -1,9 +1,9 @@
 # Notes
 
 ## Open questions about the spec
-- **Which product is "the first that has none", when several have no size?** It's the first in the
-  slots file, in that row's spelling. So, like the report of any other mistake, that message depends
-  on the order of the rows. Rule 6 is taken to be about the lists, and whether there are any.
+- **Does a sample come before a slot that sells, when stock or a tote's room is short?** No, since
+  that would break rules 5 and 10. What's "available" for samples is the stock and the room that are
+  left once the slots that sell are served. So a machine whose tote is always full gets no samples.
 
 ## Rules that must always hold
 1. No packed item is expected to expire before it reaches the front of its slot, counting what's
@@ -25,6 +25,8 @@
     the warehouse, that item doesn't fit its tote. Nor would it fit in place of any one packed item
     whose product, even without that one, would last longer in that machine.
 11. A tote that holds each of the lists that are printed without `--tote` changes only the titles.
+12. A slot with no sales never gets more than one item, and gets none unless it was empty and
+    `--samples` was given.
 
 ## Other rules
 - A tie in days of supply goes to the faster seller, then to the earlier machine name, and then to
@@ -35,7 +37,9 @@
 - An item that expires on the delivery day can only go at the front of an empty slot. Stock that
   has already expired is passed over, and counts as out of stock.
 - The items in a slot with no sales aren't part of its machine's days of supply.
-- Daily sales are rounded down to six places.
+- A slot's reason for being short goes by what's left after the samples. So it's "out of stock" if a
+  sample took the last item, even one that was too old for that slot or didn't fit its tote.
+- Daily sales are rounded down to six places. Less than a millionth is no sales, for samples too.
 - A cell loses the spaces around it and its invisible characters, such as a zero-width space or a
   joiner. Every kind of space is a plain one, and an accent is the same however it was typed. Names
   are printed that way. One that's blank, or has a control character or a mark of text direction, is
@@ -45,4 +49,6 @@
   printed, and is reported with its line, in that line's spelling. Empty rows are skipped.
 - With `--sizes`, a product needs a size even if its slots are full or have no sales. A product that
   only the stock file has needs none. The sizes of extra products are checked like the rest.
+- When several products have no size, the refusal names the first in the slots file, in that row's
+  spelling. Rule 6 is about the lists and whether there are any, and not the report of a mistake.
 - Every machine has a list, even if it gets nothing. The stock file is never changed.

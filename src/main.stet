@@ -29,17 +29,17 @@ Options is cli.Cli {
 data BadInput { message: Text }
 
 // No slot is planned twice, whatever capitals its rows use.
-claim before sharing.share(all_slots, _, _, _) { slots.are_listed_once(all_slots) }
+claim before sharing.share(all_slots, _, _, _, _) { slots.are_listed_once(all_slots) }
 
 // The planner and the lists compare names exactly, so a machine has to reach them in one spelling.
-claim before sharing.share(all_slots, _, _, _) {
+claim before sharing.share(all_slots, _, _, _, _) {
   every a in all_slots {
     every b in all_slots { are_consistent(a.machine, b.machine) }
   }
 }
 
 // So does a product, in the slots and in the stock that could fill them.
-claim before sharing.share(all_slots, lots, _, _) {
+claim before sharing.share(all_slots, lots, _, _, _) {
   every a in all_slots {
     (every b in all_slots { are_consistent(a.product, b.product) })
       and every lot in lots { are_consistent(a.product, lot.product) }
@@ -80,7 +80,7 @@ fn run(options: Options) -> Text {
   claim if succeeds {
     last inputs.read_slots returned all_slots
       and last inputs.read_stock returned lots
-      and last sharing.share(planned_slots, planned_lots, delivery, _) returned plan
+      and last sharing.share(planned_slots, planned_lots, delivery, _, _) returned plan
       and planned_slots == spelling.respell_slots(all_slots)
       and planned_lots == spelling.respell_lots(lots, all_slots)
       and (options.date is none or options.date == delivery)
@@ -88,7 +88,7 @@ fn run(options: Options) -> Text {
   }
 
   // The tote has the room that was asked for. An item takes its product's listed size, or else 1.
-  claim before sharing.share(planned_slots, _, _, planned_tote) {
+  claim before sharing.share(planned_slots, _, _, planned_tote, _) {
     planned_tote?.room == options.tote
       and if planned_tote is some(given) {
         if options.sizes is none {

@@ -3,6 +3,8 @@
 // The stock is handed out an item at a time, always to the machine and product with the fewest days
 // of supply. Each item is the oldest that would stay fresh, which saves the longer dates for the
 // slots that need them. So when a machine can't be served, no swap of dates would have served it.
+//
+// Any samples come last, so that they take no stock or room from a slot that sells.
 part proofs/sharing
 
 import time { Date }
@@ -52,14 +54,21 @@ fn goes_first(a: Supply, b: Supply) -> Bool { is_ahead(a, a.at, b, b.at) }
 fn is_served_first(a: Machine, b: Machine) -> Bool { is_ahead(a.supply, a.rank, b.supply, b.rank) }
 
 // Returns the plan for a delivery, with its refills in order of machine and slot.
-pub fn share(all_slots: [Slot], lots: [Lot], delivery: Date, tote: Tote? = none) -> Plan {
+pub fn share(
+  all_slots: [Slot],
+  lots: [Lot],
+  delivery: Date,
+  tote: Tote? = none,
+  with_samples: Bool = false,
+) -> Plan {
   claim result.delivery == delivery and identical(result.tote, tote)
   claim is_permutation(result.refills.map(refill => refill.slot), all_slots)
   claim is_permutation(result.lots, lots)
 
   // A scarce product is shared fairly, among the slots that sell it.
   claim fairness.is_fair(result) and fairness.is_even_within_machines(result)
-  claim fairness.starves_no_machine(result) and fairness.skips_idle_slots(result)
+  claim fairness.starves_no_machine(result)
+  claim with_samples or fairness.skips_idle_slots(result)
 
   // No slot that sells is left short while the warehouse could fill it, even by swapping dates.
   claim fairness.leaves_nothing_usable(result) and fairness.uses_oldest_first(result)
@@ -68,7 +77,8 @@ pub fn share(all_slots: [Slot], lots: [Lot], delivery: Date, tote: Tote? = none)
   // A tote's room goes to what would run out first.
   claim fairness.gives_room_to_the_neediest(result)
 
-  plan = share_in_order(order.by_name(all_slots), order.oldest_first(lots), delivery, tote)
+  var plan = share_in_order(order.by_name(all_slots), order.oldest_first(lots), delivery, tote)
+  if with_samples { add_samples(edit plan) }
   proof fairness.fair_plans_starve_no_machine(plan)
   proof fairness.nothing_is_fuller(plan)
   plan
@@ -82,11 +92,12 @@ pub proof fn order_is_ignored(
   b_lots: [Lot],
   delivery: Date,
   tote: Tote?,
+  with_samples: Bool,
 ) {
   require is_permutation(a, b) and is_permutation(a_lots, b_lots)
   require b.all_distinct(slot => (slot.machine, slot.name))
-  claim if share(a, a_lots, delivery, tote) returns plan
-      and share(b, b_lots, delivery, tote) returns other {
+  claim if share(a, a_lots, delivery, tote, with_samples) returns plan
+      and share(b, b_lots, delivery, tote, with_samples) returns other {
     plan == other
   }
 
@@ -346,4 +357,23 @@ fn pack_oldest(edit plan: Plan, at: Size, edit stock: Stock) -> Size? {
   if plan.left[oldest] == 0 { in_stock.remove(too_old) }
   proof stock_stays_listed(old plan, plan, at, product, was, in_stock, too_old)
   oldest
+}
+
+// Gives one item to each slot that needs a sample, in the order of the lists.
+fn add_samples(edit plan: Plan) {
+  proved require plan.lots.sorted((a, b) => a.expires < b.expires)
+
+  var stock = lots_by_product(plan)
+  for at in 0..plan.refills.size {
+    if plan.refills[at].slot.needs_sample() { pack_newest(edit plan, at, edit stock) }
+  }
+}
+
+// Packs the newest item for the empty slot `at`, unless it has expired or doesn't fit the tote.
+fn pack_newest(edit plan: Plan, at: Size, edit stock: Stock) {
+  edit in_stock = stock.get(plan.refills[at].slot.product) else return
+  newest = in_stock.last() else return
+  if not plan.can_pack(at, newest) { return }
+  plan.pack(at, newest)
+  if plan.left[newest] == 0 { in_stock.remove(in_stock.size - 1) }
 }

@@ -1,11 +1,14 @@
 import ./samples { cola_lot, cola_slot, day }
 
 // Returns, for each slot in order of name, the days left on each new item from front to back.
-fn loaded(all_slots: [Slot], lots: [Lot]) -> List<List<Int>> {
-  plan = share(all_slots, lots, day(0))
+fn days_loaded(plan: Plan) -> List<List<Int>> {
   plan.refills.map(refill => refill.batches.flat_map(batch => {
     List.filled(batch.count, time.days_between(day(0), plan.lots[batch.lot].expires))
   }))
+}
+
+fn loaded(all_slots: [Slot], lots: [Lot]) -> List<List<Int>> {
+  days_loaded(share(all_slots, lots, day(0)))
 }
 
 fn counts(all_slots: [Slot], lots: [Lot]) -> List<Int> {
@@ -154,4 +157,43 @@ test "the largest sizes are added up exactly" {
   (size, expected) = each((1_000_000_000, [1, 0]), (999_999_999, [1, 1]))
   tote = Tote { room: 1_000_000_000, sizes: Map.of_pairs([("Cola", totes.Room(size))]) }
   expect counts_in(tote, all_slots, [lot_of("Cola"), lot_of("Gum")]) == expected
+}
+
+fn sampled(all_slots: [Slot], lots: [Lot], tote: Tote? = none) -> List<List<Int>> {
+  days_loaded(share(all_slots, lots, day(0), tote, with_samples: true))
+}
+
+test "each sample has the latest date that's left, down to the delivery day" {
+  all_slots = ["M1", "M2", "M3", "M10", "M11"].map(machine => cola_slot(machine, 5, 0))
+  lots = [cola_lot(1, 0), cola_lot(0, 99), cola_lot(2, 30), cola_lot(9, -1), cola_lot(1, 7)]
+  expect sampled(each(all_slots, all_slots.reversed()), lots) == [[30], [30], [7], [0], []]
+}
+
+test "a sample takes no stock from a slot that sells" {
+  all_slots = [cola_slot("Gym", 5, 0), cola_slot("Lab", 5, 1, contents: 3)]
+  expect sampled(all_slots, [cola_lot(2, 30)]) == [[], [30, 30]]
+  expect sampled(all_slots, [cola_lot(3, 30)]) == [[30], [30, 30]]
+}
+
+test "a sample has a shorter date if a slot that sells needs the long ones" {
+  all_slots = [cola_slot("Gym", 5, 0), cola_slot("Lab", 5, 1, contents: 3)]
+  expect sampled(all_slots, [cola_lot(2, 30), cola_lot(9, 1)]) == [[1], [30, 30]]
+}
+
+test "a sample takes no room from a slot that sells" {
+  all_slots = [slot_of("Gum", "Gym", "A1", 0), cola_slot("Gym", 2, 1, name: "A2")]
+  lots = [lot_of("Gum"), cola_lot(9, 30)]
+  expect sampled(all_slots, lots, Tote { room: 2 }) == [[], [30, 30]]
+  expect sampled(all_slots, lots, Tote { room: 3 }) == [[365], [30, 30]]
+}
+
+test "when a sample doesn't fit, later slots get the room and the item" {
+  all_slots = [
+    slot_of("Gum", "Gym", "A1", 0),
+    slot_of("Cola", "Gym", "A2", 0),
+    slot_of("Gum", "Gym", "A3", 0),
+    slot_of("Cola", "Lab", "A1", 0),
+  ]
+  tote = Tote { room: 3, sizes: Map.of_pairs([("Cola", 3), ("Gum", 1)]) }
+  expect sampled(all_slots, [lot_of("Gum"), cola_lot(1, 30)], tote) == [[365], [], [365], [30]]
 }

@@ -23,6 +23,9 @@ pub spec fn are_listed_once(all_slots: [Slot]) -> Bool {
 
 pub fn Slot.sells(self) -> Bool { @daily_sales > 0 }
 
+// An empty slot with no sales can't get any until it has something to sell.
+pub fn Slot.needs_sample(self) -> Bool { not @sells() and @contents == 0 and @capacity > 0 }
+
 // Says whether an item that's loaded on `delivery` behind `ahead` others reaches the front in date.
 //
 // An item is good through the day that it expires. The rest of that day isn't counted as selling

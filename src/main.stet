@@ -1,4 +1,4 @@
-// totes SLOTS STOCK [--date DATE] [--tote N [--sizes FILE]]
+// totes SLOTS STOCK [--date DATE] [--tote N [--sizes FILE]] [--samples]
 import cli
 import io
 import system
@@ -19,6 +19,7 @@ data Options {
   date: Date?,       // the day that the machines are refilled, such as 2027-01-06 (default: today)
   tote: Room?,       // the room in each machine's tote, if it's limited
   sizes: cli.File?,  // CSV with the columns product, size (default: each item takes 1)
+  samples: Bool,     // put one item in each empty slot that has no sales
 } where sizes is none or tote is not none, "--sizes needs --tote"
 
 Options is cli.Cli {
@@ -76,14 +77,15 @@ fn read_tote(options: Options, all_slots: [Slot]) -> Tote? {
 }
 
 fn run(options: Options) -> Text {
-  // The lists are those of the plan for what was read, on the day that was asked for.
+  // The lists are those of the plan for what was read, following `--date` and `--samples`.
   claim if succeeds {
     last inputs.read_slots returned all_slots
       and last inputs.read_stock returned lots
-      and last sharing.share(planned_slots, planned_lots, delivery, _, _) returned plan
+      and last sharing.share(planned_slots, planned_lots, delivery, _, with_samples) returned plan
       and planned_slots == spelling.respell_slots(all_slots)
       and planned_lots == spelling.respell_lots(lots, all_slots)
       and (options.date is none or options.date == delivery)
+      and with_samples == options.samples
       and result == lists.packing_lists(plan)
   }
 
@@ -109,6 +111,7 @@ fn run(options: Options) -> Text {
     spelling.respell_lots(lots, all_slots),
     options.date else today(),
     tote,
+    options.samples,
   )
   lists.packing_lists(plan)
 }

@@ -193,7 +193,14 @@ data Typed { name: Int, spelling: Int }
 data SlotRow { machine: Typed, slot: Typed, product: Typed, rest: Text }
 data StockRow { product: Typed, rest: Text }
 data SizeRow { product: Typed, size: Int }
-data Route { slots: List<SlotRow>, stock: List<StockRow>, sizes: List<SizeRow>, tote: Int? }
+
+data Route {
+  slots: List<SlotRow>,
+  stock: List<StockRow>,
+  sizes: List<SizeRow>,
+  tote: Int?,
+  with_samples: Bool = false,
+}
 
 fn draw_name(edit rng: random.Rng, spellings: [List<Text>]) -> Typed {
   name = rng.below(spellings.size)
@@ -233,7 +240,8 @@ fn Route.run(self) -> CommandResult {
 
   size_rows = @sizes.map(row => "{row.product.text(product_spellings)},{row.size}")
   write_file("sizes", "product,size\n" + size_rows.join("\n"))
-  options = if @tote is some(room) { "--tote {room} --sizes sizes" } else { "" }
+  var options: Text = if @tote is some(room) { "--tote {room} --sizes sizes" } else { "" }
+  if @with_samples { options.add(" --samples") }
   run_on(slot_rows, @stock.map(row => "{row.product.text(product_spellings)},{row.rest}"), options)
 }
 
@@ -282,7 +290,7 @@ fn packed_by_product(printed: Str) -> List<Int> {
 
 fn expect_only_spelling_changes(seed: u64, tote: Int?) {
   var rng = random.new(seed)
-  var route = Route { ..draw_route(edit rng), tote }
+  var route = Route { ..draw_route(edit rng), tote, with_samples: each(false, true) }
   places = Set.of(route.slots.map(row => (row.machine.name, row.slot.name)))
   with_tool(() => {
     outcome = route.run()

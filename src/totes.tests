@@ -1,4 +1,4 @@
-// Checks the planner's use of totes on small routes. This is written from the rules for totes, in
+// Checks the planner's totes and samples on small routes. This is written from their rules, in
 // whole numbers of its own, and shares no logic with the planner.
 import random
 import time
@@ -13,21 +13,23 @@ const machines: List<Text> = ["m2", "M9", "M10"]
 const products: List<Text> = ["cola", "Mix 2", "Mix 10"]
 
 // The slots are in order of machine and name, as a plan's are.
-data Route { slots: List<Slot>, lots: List<Lot>, tote: Tote }
+data Route { slots: List<Slot>, lots: List<Lot>, tote: Tote, with_samples: Bool }
 
 // The sales are whole halves, so that supplies often tie.
-fn small_route(edit rng: random.Rng) -> Route {
+fn small_route(edit rng: random.Rng, with_samples: Bool) -> Route {
   sizes = Map.of(products, product => (product, Room(1 + rng.below(4))))
-  var route = Route { slots: [], lots: [], tote: Tote { room: 1 + rng.below(20), sizes } }
+  tote = Tote { room: 1 + rng.below(20), sizes }
+  var route = Route { slots: [], lots: [], tote, with_samples }
   for machine in machines {
     for number in 0..rng.below(5) {
-      contents = rng.below(4)
+      is_new = with_samples and rng.below(3) == 0
+      contents = if is_new { 0 } else { rng.below(4) }
       route.slots.push(Slot {
         machine,
         name: "A{8 + number}",
         product: products[rng.below(3)],
         capacity: contents + rng.below(6),
-        daily_sales: Millionths.units(rng.below(5) * 500_000),
+        daily_sales: Millionths.units(if is_new { 0 } else { rng.below(5) * 500_000 }),
         contents,
       })
     }
@@ -41,7 +43,7 @@ fn small_route(edit rng: random.Rng) -> Route {
   route
 }
 
-fn Route.plan(self) -> Plan { sharing.share(@slots, @lots, day(0), @tote) }
+fn Route.plan(self) -> Plan { sharing.share(@slots, @lots, day(0), @tote, @with_samples) }
 
 // The days left on each slot's new items, from front to back.
 type Loaded = List<List<Int>>
@@ -84,19 +86,27 @@ fn Route.supply(self, loaded: Loaded, at: Int, spared: Int = 0) -> (Int, Int) {
   ((peers.sum(other => @held(loaded, other)) - spared) * ticks / halves, halves)
 }
 
-// Returns the days left on the warehouse's oldest item that this slot could take, tote aside.
-fn Route.oldest_for(self, loaded: Loaded, at: Int) -> Int? {
+// Returns the days left on the dates that the warehouse still has of this slot's product.
+fn Route.dates_left(self, loaded: Loaded, at: Int) -> List<Int> {
   slot = @slots[at]
-  if @halves(at) == 0 or @held(loaded, at) == slot.capacity { return none }
   packed = @places().filter(it => @slots[it].product == slot.product).flat_map(it => loaded[it])
   stock = @lots
     .filter(lot => lot.product == slot.product)
     .flat_map(lot => List.filled(lot.quantity, time.days_between(day(0), lot.expires)))
 
-  stock
-    .filter(days => stock.count(it => it == days) > packed.count(it => it == days))
-    .filter(days => @held(loaded, at) * 2 <= days * @halves(at))
-    .min()
+  stock.filter(days => stock.count(it => it == days) > packed.count(it => it == days))
+}
+
+// Returns the days left on the warehouse's oldest item that this slot could take, tote aside.
+fn Route.oldest_for(self, loaded: Loaded, at: Int) -> Int? {
+  if @halves(at) == 0 or @held(loaded, at) == @slots[at].capacity { return none }
+  @dates_left(loaded, at).filter(days => @held(loaded, at) * 2 <= days * @halves(at)).min()
+}
+
+fn Route.sample_for(self, loaded: Loaded, at: Int) -> Int? {
+  is_wanted = @halves(at) == 0 and @slots[at].contents == 0 and @slots[at].capacity >= 1
+  if not (@with_samples and is_wanted and @size(at) <= @spare_room(loaded, at)) { return none }
+  @dates_left(loaded, at).filter(days => days >= 0).max()
 }
 
 fn place_in(names: [Text], name: Str) -> Int { names.find(name) else panic("the route has it") }
@@ -113,17 +123,24 @@ fn Route.pack_slowly(self) -> Loaded {
       (lasts, sales) = @supply(loaded, at)
       names = (place_in(machines, @slots[at].machine), place_in(products, @slots[at].product))
       ((lasts, -sales, names), (@held(loaded, at) * ticks / @halves(at), -@halves(at), at))
-    }) else return loaded
+    }) else break
 
     days = @oldest_for(loaded, next) else panic("it can take one")
     loaded[next].push(days)
   }
+
+  for at in @places() {
+    if @sample_for(loaded, at) is some(days) { loaded[at].push(days) }
+  }
+
+  loaded
 }
 
 test "the plan is the one that's made by following the rules slowly" (seed: u64) {
   var rng = random.new(seed)
+  with_samples = each(false, true)
   for _ in 0..10 {
-    route = small_route(edit rng)
+    route = small_route(edit rng, with_samples)
     expected = route.pack_slowly()
     expect loaded_by(route.plan()) == expected
 
@@ -136,8 +153,9 @@ test "the plan is the one that's made by following the rules slowly" (seed: u64)
 
 test "no tote is overfilled, and its room goes to what would run out first" (seed: u64) {
   var rng = random.new(seed)
+  with_samples = each(false, true)
   for _ in 0..20 {
-    route = small_route(edit rng)
+    route = small_route(edit rng, with_samples)
     loaded = loaded_by(route.plan())
     for at in route.places() {
       spare = route.spare_room(loaded, at)
@@ -147,8 +165,11 @@ test "no tote is overfilled, and its room goes to what would run out first" (see
       expect route.size(at) > spare
       for other in route.places() {
         if route.slots[other].machine != route.slots[at].machine { continue }
-        if loaded[other].size > 0
-            and route.supply(loaded, other, 1).0 > route.supply(loaded, at).0 {
+        if loaded[other].is_empty() { continue }
+
+        // A sample counts as lasting longer than anything that sells.
+        if route.halves(other) == 0
+            or route.supply(loaded, other, 1).0 > route.supply(loaded, at).0 {
           expect route.size(at) > spare + route.size(other)
         }
       }
@@ -158,7 +179,8 @@ test "no tote is overfilled, and its room goes to what would run out first" (see
 
 test "the lists show the room used, and blame the tote for just what it kept out" (seed: u64) {
   var rng = random.new(seed)
-  route = small_route(edit rng)
+  with_samples = each(false, true)
+  route = small_route(edit rng, with_samples)
   loaded = loaded_by(route.plan())
   for list in lists.packing_lists(route.plan()).split_text("\n\n") {
     if list.is_empty() { continue }
@@ -179,9 +201,10 @@ test "a tote that holds each of the lists, even with no room to spare, changes o
   seed: u64,
 ) {
   var rng = random.new(seed)
+  with_samples = each(false, true)
   for _ in 0..10 {
-    var route = small_route(edit rng)
-    unlimited = sharing.share(route.slots, route.lots, day(0))
+    var route = small_route(edit rng, with_samples)
+    unlimited = sharing.share(route.slots, route.lots, day(0), none, with_samples)
     needed = machines.map(machine => route.used(loaded_by(unlimited), machine))
     route.tote.room = max(needed.max() else 0, 1) + rng.below(2)
 
@@ -194,5 +217,23 @@ test "a tote that holds each of the lists, even with no room to spare, changes o
     }
 
     expect lists.packing_lists(route.plan()).lines().map(line => copy line) == expected
+  }
+}
+
+test "samples only ever add one item to an empty slot with no sales" (seed: u64) {
+  var rng = random.new(seed)
+  for _ in 0..20 {
+    route = small_route(edit rng, true)
+    for tote in [none, some(route.tote)] {
+      usual = loaded_by(sharing.share(route.slots, route.lots, day(0), tote))
+      sampled = loaded_by(sharing.share(route.slots, route.lots, day(0), tote, with_samples: true))
+      for at, slot in route.slots {
+        if slot.daily_sales > 0 {
+          expect sampled[at] == usual[at]
+        } else {
+          expect usual[at].is_empty() and sampled[at].size <= if slot.contents == 0 { 1 } else { 0 }
+        }
+      }
+    }
   }
 }

@@ -1,5 +1,5 @@
 # Writes the files for 5,000 machines of 60 slots, with 200 products that each have 30 dates, and
-# defines `check_lists`. large.sh and large_totes.sh both start with this.
+# defines `check_lists`. The other large*.sh scripts start with this.
 
 awk 'BEGIN {
   print "machine,slot,product,capacity,daily_sales,contents"

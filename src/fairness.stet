@@ -1,6 +1,6 @@
 // What it means to share the stock well. These rules are about a plan, however it was made, and
 // `sharing.share` is proved to keep them.
-part proofs/fairness, proofs/fullest
+part proofs/fairness, proofs/fullest, proofs/samples
 
 import time
 import ./plans { Batch, Plan, Refill }
@@ -107,7 +107,48 @@ pub spec fn packs_the_most(plan: Plan) -> Bool {
   }
 }
 
+// The next two are about samples.
+
+// A slot with no sales never gets more than one item, and gets none unless it was empty.
+pub spec fn limits_samples(plan: Plan) -> Bool {
+  every refill in plan.refills {
+    if has_sample(refill) { refill.slot.contents == 0 and refill.filled == 1 }
+  }
+}
+
+// If this slot is new, it has the latest date that was available to it. It only goes without if all
+// of those have expired, or its tote has no room.
+pub spec fn has_due_sample(plan: Plan, at: Int) -> Bool {
+  refill = plan.refills.get(at) else return false
+  every lot in 0..plan.lots.size {
+    if is_new(refill.slot)
+        and plan.lots[lot].product == refill.slot.product
+        and was_available(plan, at, lot) {
+      if refill.batches.size > 0 {
+        days_left(plan, lot) <= days_left(plan, refill.batches[0].lot)
+      } else {
+        days_left(plan, lot) < 0 or not fits(plan, refill.slot)
+      }
+    }
+  }
+}
+
 // The rest are the terms that the rules use.
+
+pub spec fn is_new(slot: Slot) -> Bool {
+  slot.daily_sales.units == 0 and slot.contents == 0 and slot.capacity >= 1
+}
+
+pub spec fn has_sample(refill: Refill) -> Bool {
+  refill.slot.daily_sales.units == 0 and refill.batches.size > 0
+}
+
+// Says whether an item of `lot` is left in the warehouse, or is the sample of a slot after `at`.
+pub spec fn was_available(plan: Plan, at: Int, lot: Int) -> Bool {
+  (plan.left.get(lot) else 0) > 0 or any later, refill in plan.refills {
+    later > at and has_sample(refill) and refill.batches[0].lot == lot
+  }
+}
 
 pub spec fn days_left(plan: Plan, lot: Int) -> Int {
   stock = plan.lots.get(lot) else return -1

@@ -68,7 +68,6 @@ pub fn share(
   // A scarce product is shared fairly, among the slots that sell it.
   claim fairness.is_fair(result) and fairness.is_even_within_machines(result)
   claim fairness.starves_no_machine(result)
-  claim with_samples or fairness.skips_idle_slots(result)
 
   // No slot that sells is left short while the warehouse could fill it, even by swapping dates.
   claim fairness.leaves_nothing_usable(result) and fairness.uses_oldest_first(result)
@@ -76,6 +75,14 @@ pub fn share(
 
   // A tote's room goes to what would run out first.
   claim fairness.gives_room_to_the_neediest(result)
+
+  // A slot with no sales gets only a sample, and only if those were asked for.
+  claim fairness.limits_samples(result)
+  claim if with_samples {
+    every at in 0..result.refills.size { fairness.has_due_sample(result, at) }
+  } else {
+    fairness.skips_idle_slots(result)
+  }
 
   var plan = share_in_order(order.by_name(all_slots), order.oldest_first(lots), delivery, tote)
   if with_samples { add_samples(edit plan) }
@@ -103,6 +110,19 @@ pub proof fn order_is_ignored(
 
   order.slots_have_one_order(a, b)
   order.lots_have_one_order(a_lots, b_lots)
+}
+
+// A slot that sells loses nothing to a sample: no item, no date and no room.
+pub proof fn samples_cost_sellers_nothing(
+  all_slots: [Slot],
+  lots: [Lot],
+  delivery: Date,
+  tote: Tote?,
+) {
+  claim if share(all_slots, lots, delivery, tote, false) returns usual
+      and share(all_slots, lots, delivery, tote, true) returns sampled {
+    serve_sellers_alike(usual, sampled)
+  }
 }
 
 fn share_in_order(all_slots: [Slot], take lots: List<Lot>, delivery: Date, tote: Tote?) -> Plan {
@@ -362,18 +382,36 @@ fn pack_oldest(edit plan: Plan, at: Size, edit stock: Stock) -> Size? {
 // Gives one item to each slot that needs a sample, in the order of the lists.
 fn add_samples(edit plan: Plan) {
   proved require plan.lots.sorted((a, b) => a.expires < b.expires)
+  proved require fairness.is_shared_out(plan) and fairness.skips_idle_slots(plan)
+  claim serve_sellers_alike(old plan, plan) and fairness.is_shared_out(plan)
+  claim fairness.limits_samples(plan) and fairness.is_sampled_until(plan, plan.refills.size)
 
   var stock = lots_by_product(plan)
   for at in 0..plan.refills.size {
+    invariant serve_sellers_alike(old plan, plan) and fairness.is_shared_out(plan)
+    invariant fairness.limits_samples(plan) and fairness.is_sampled_until(plan, at)
+    invariant is_stock(plan, stock)
+
     if plan.refills[at].slot.needs_sample() { pack_newest(edit plan, at, edit stock) }
   }
 }
 
 // Packs the newest item for the empty slot `at`, unless it has expired or doesn't fit the tote.
 fn pack_newest(edit plan: Plan, at: Size, edit stock: Stock) {
+  proved require at < plan.refills.size and fairness.is_new(plan.refills[at].slot)
+  proved require is_stock(plan, stock) and fairness.is_shared_out(plan)
+  proved require fairness.limits_samples(plan) and fairness.is_sampled_until(plan, at)
+  claim serve_sellers_alike(old plan, plan) and fairness.is_shared_out(plan)
+  claim fairness.limits_samples(plan) and fairness.is_sampled_until(plan, at + 1)
+  claim is_stock(plan, stock)
+
   edit in_stock = stock.get(plan.refills[at].slot.product) else return
+  spec (product, was) = (plan.refills[at].slot.product, in_stock)
   newest = in_stock.last() else return
   if not plan.can_pack(at, newest) { return }
   plan.pack(at, newest)
   if plan.left[newest] == 0 { in_stock.remove(in_stock.size - 1) }
+  proof stock_stays_listed(old plan, plan, at, product, was, in_stock, was.size - 1)
+  proof fairness.stays_shared_out(old plan, plan, at, newest)
+  proof fairness.samples_stay_due(old plan, plan, at, newest)
 }

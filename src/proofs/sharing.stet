@@ -141,6 +141,13 @@ spec fn stays_done(before: Plan, after: Plan) -> Bool {
   }
 }
 
+// Says whether two plans give the same items, in the same order, to each slot that sells.
+spec fn serve_sellers_alike(a: Plan, b: Plan) -> Bool {
+  plans.is_same_route(a, b) and every at, refill in a.refills {
+    if refill.slot.daily_sales.units > 0 { b.refills[at] == refill }
+  }
+}
+
 // The lots that are too old for a slot come before the rest, so a binary search can find the first.
 proof fn newer_lots_suit_too(plan: Plan, at: Int, product: Str, in_stock: [Size]) {
   require is_stock_of(plan, product, in_stock) and 0 <= at < plan.refills.size

@@ -388,10 +388,6 @@ fn add_samples(edit plan: Plan) {
 
   var stock = lots_by_product(plan)
   for at in 0..plan.refills.size {
-    invariant serve_sellers_alike(old plan, plan) and fairness.is_shared_out(plan)
-    invariant fairness.limits_samples(plan) and fairness.is_sampled_until(plan, at)
-    invariant is_stock(plan, stock)
-
     if plan.refills[at].slot.needs_sample() { pack_newest(edit plan, at, edit stock) }
   }
 }

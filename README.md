@@ -62,6 +62,28 @@ The gym's tote runs out at about three days of each product, and the cola that d
 goes to the library. A slot's reason is "no room in the tote" if the warehouse ends up with an item
 that would stay fresh at its back. `--sizes` without `--tote` is a mistake in the command.
 
+## Samples for new slots
+A slot with no sales gets nothing, so one that's given a new product would stay empty. With
+`--samples`, each empty slot that has no sales, and a capacity of at least 1, gets one item:
+
+    tmp/main example/new_slots.csv example/stock.csv --date 2027-01-06 --samples
+
+    == Pool: 23 items for 2027-01-06 ==
+    Slot  Product   Count  Expires
+    A1    Cola         22  2027-09-01
+    A3    Sandwich      1  2027-01-12
+    Not full after loading:
+      A2  Cola      0 of 24  no sales
+      A3  Sandwich   1 of 8  no sales
+      B1  Gum       4 of 10  no sales
+
+Samples come from the stock and the tote's room that are left once the slots that sell are served.
+Above, A3 gets one, but A2 goes without because A1 needs all of the cola, and B1 isn't empty.
+
+A sample has the latest date that's left, which may be the delivery day but no earlier. They're given
+in the order of the lists, so if the items run out, the later slots go without. When one doesn't fit
+its tote, a later and smaller one may still use the room.
+
 ## The files
 All are CSV in UTF-8, with the columns named in the first row, in any order. Other columns are
 ignored. Counts are whole numbers from 0 to a billion. An export with semicolons, with only CR
@@ -73,7 +95,7 @@ LF or CRLF line ends.
 | `machine`, `slot` | Names. Each slot of a machine is listed once. |
 | `product` | Its name, as in the stock file. |
 | `capacity` | How many items the slot holds when it's full. |
-| `daily_sales` | How many it sells in a day, such as 2.5, up to a million. A slot with 0 gets nothing. |
+| `daily_sales` | How many it sells in a day, such as 2.5, up to a million. A slot with 0 gets at most a sample. |
 | `contents` | How many are in it when the driver arrives. |
 
 | Stock file | |
@@ -135,13 +157,21 @@ Here a slot counts as full if the plan leaves its tote without room for one more
   its own would have without it, unless room or freshness rules that out. The same goes for a
   machine's slots.
 - No machine that sells a product and has room is left with none, while another is packed to hold
-  more than one. A slot with no sales gets nothing.
+  more than one. Without `--samples`, a slot with no sales gets nothing.
 - Nothing that's left in the warehouse could go in a slot that sells, or take the place of a newer
-  item. No other safe way to fill the slots that sell packs more of any product.
+  item there. No other safe way to fill the slots that sell packs more of any product.
 - If only its tote keeps a slot from taking an item that's left in the warehouse, that item wouldn't
   fit in place of any one packed item whose product, even without that one, would last longer in
   that machine.
 - Without `--sizes`, the order of the slots and of the stock changes nothing in the plan.
+
+Proved, about samples (in the same files). All of the above holds with them too:
+- A slot with no sales never gets more than one item, and gets none unless it was empty.
+- Each slot that sells gets the same items, with the same dates, as it does without `--samples`.
+- No item of a sample's product has a later date, if it's left in the warehouse or is a later slot's
+  sample.
+- An empty slot with no sales and a capacity of at least 1 only goes without if all such items have
+  expired, or its tote ends up without room for one.
 
 Proved, that a name is one name (src/main.stet and src/spelling.stet). Telling which names differ
 only by capitals is the job of `names.caseless`, which is only tested. Given that:
@@ -157,8 +187,8 @@ Proved, that the lists are the plan (src/lists.stet and src/main.stet):
 - Apart from the tote, a product's reason for being short is "what's left would expire first" if the
   warehouse has some that's good on the delivery day, and "out of stock" if it has none, unless it
   isn't in the file.
-- The lists are for the slots and stock that were read, and the date that was given. They're written
-  once, as they were made.
+- The lists are for the slots and stock that were read, and follow `--date` and `--samples`. They're
+  written once, as they were made.
 - The tote has the room that was given. With `--sizes`, each slot's product has the size that was
   read for it, and otherwise 1.
 
@@ -170,7 +200,8 @@ Only tested:
   product, unless it reorders names under `--tote`. src/main.tests tries that on generated files,
   and also that the order of the rows changes nothing with `--sizes`.
 - That a tote which holds each of the lists changes only the titles. src/totes.tests tries that, and
-  compares the plan with one that's made by following the rules for totes slowly.
+  compares the plan with one that's made by following the rules for totes and samples slowly.
+- That when several samples want the last room in a tote, the earlier slots get it.
 - Who wins a tie, the order of names such as A2 and A10, and which day is today.
 - Reading the files' cells, treating names that look the same as one, adding up the stock's rows,
   and refusing a mistake.
@@ -181,4 +212,5 @@ test/large.sh checks the printed lists for 5,000 machines of 60 slots against ru
 NOTES.md, and that mixed capitals give the same lists. Planning those takes about 2 seconds. The
 time grows with the number of items packed, and test/dates.sh checks that thousands of dates in the
 stock file add little to it. test/large_totes.sh checks the same route with totes, against rules 9
-to 11 too, and planning it takes 3 to 5 seconds.
+to 11 too, and planning it takes 3 to 5 seconds. test/large_samples.sh makes a fifth of its slots
+new, and checks each sample, with totes and without.

@@ -152,26 +152,29 @@ Proved, that the plan is safe (src/plans.stet):
 - No machine's items take more room than its tote has.
 
 Proved, that it's shared well (`share` in src/sharing.stet, with the rules in src/fairness.stet).
-Here a slot counts as full if the plan leaves its tote without room for one more of its product:
+The first three count only the slots that sell, and the items in them. They treat a slot as full if
+its tote ends up with no room for one more of its product, so that slot's fair share is only tested.
 - No packed item could be moved to the back of a slot in a machine with fewer days of supply than
   its own would have without it, unless room or freshness rules that out. The same goes for a
   machine's slots.
 - No machine that sells a product and has room is left with none, while another is packed to hold
-  more than one. Without `--samples`, a slot with no sales gets nothing.
-- Nothing that's left in the warehouse could go in a slot that sells, or take the place of a newer
-  item there. No other safe way to fill the slots that sell packs more of any product.
-- If only its tote keeps a slot from taking an item that's left in the warehouse, that item wouldn't
-  fit in place of any one packed item whose product, even without that one, would last longer in
-  that machine.
+  more than one.
+- Nothing that's left in the warehouse could go in a slot, and no other safe plan packs more of any
+  product.
+- Older stock goes first: nothing that's left in the warehouse could take the place of a newer item
+  in a slot that sells.
+- A tote's room goes to what would run out first. Say that a slot that sells could take an item
+  that's left in the warehouse, but its tote has no room. Taking out one packed item either wouldn't
+  make room, or would leave that item's product with no more days of supply than this slot's has.
 - Without `--sizes`, the order of the slots and of the stock changes nothing in the plan.
 
 Proved, about samples (in the same files). All of the above holds with them too:
-- A slot with no sales never gets more than one item, and gets none unless it was empty.
+- A slot with no sales never gets more than one item, and gets none unless it was empty and
+  `--samples` was given.
 - Each slot that sells gets the same items, with the same dates, as it does without `--samples`.
-- No item of a sample's product has a later date, if it's left in the warehouse or is a later slot's
-  sample.
-- An empty slot with no sales and a capacity of at least 1 only goes without if all such items have
-  expired, or its tote ends up without room for one.
+- A sample has the latest date that's left after the slots that sell and the earlier samples.
+- An empty slot with no sales and a capacity of at least 1 gets its sample, unless none of its
+  product is left in date by then, or its tote ends up without room for one.
 
 Proved, that a name is one name (src/main.stet and src/spelling.stet). Telling which names differ
 only by capitals is the job of `names.caseless`, which is only tested. Given that:
@@ -184,9 +187,6 @@ Proved, that the lists are the plan (src/lists.stet and src/main.stet):
 - Each machine has one list. Its rows are the items planned for that machine, each once, slot by
   slot and from front to back, and its title has their total. With `--tote`, it has the room that
   they take, and the tote's.
-- Apart from the tote, a product's reason for being short is "what's left would expire first" if the
-  warehouse has some that's good on the delivery day, and "out of stock" if it has none, unless it
-  isn't in the file.
 - The lists are for the slots and stock that were read, and follow `--date` and `--samples`. They're
   written once, as they were made.
 - The tote has the room that was given. With `--sizes`, each slot's product has the size that was
@@ -205,8 +205,8 @@ Only tested:
 - Who wins a tie, the order of names such as A2 and A10, and which day is today.
 - Reading the files' cells, treating names that look the same as one, adding up the stock's rows,
   and refusing a mistake.
-- Laying the rows out as a table, and the lines under "Not full after loading", including which
-  reason each slot is given.
+- Laying the rows out as a table, and the lines under "Not full after loading". Which products have
+  good stock left, and their latest dates, is proved, but not the reason that each slot is given.
 
 test/large.sh checks the printed lists for 5,000 machines of 60 slots against rules 1 to 6 in
 NOTES.md, and that mixed capitals give the same lists. Planning those takes about 2 seconds. The

@@ -39,3 +39,37 @@ Each of these was seen. They keep to the written rules, but could hurt a user. T
    - A file that's cut short from `M,A1,Cola,20,2,15` to `M,A1,Cola,20,2,1` packs 19 where 5 fit.
    - `--date 2026-01-06`, with last year's number, packs stock that expired on 2026-06-01.
    - Slot A1 listed under both `Işık` and `IŞIK` is packed twice, on two lists.
+
+## 2027-01-06, of 3bdd39c: no bug found
+
+Tried, on the built program, where the review above didn't look:
+- The fair share of a slot whose tote is full, which isn't proved. In 4,000 random routes with totes
+  and sizes, a quarter of them with numbers at the limits, no slot could gain an item for nothing, or
+  for one or two from better supplied machines or products, with the dates dealt out in any way.
+- Other large inputs: a million stock rows, sizes or blank rows, 16,384 columns, long quoted notes,
+  and 300,000 slots with Cyrillic names. Each took under 5 seconds and 350 MB.
+- Output to a terminal, a reader that waits a minute, a non-blocking pipe, a closed output and a file
+  size limit, and signals in mid-run. The lists were whole, or else the exit code wasn't 0.
+- About 1,400 letters against their capitals, line numbers after notes of several lines, names such
+  as `#1`, leap days, years 0000 and 9999, `--sizes=FILE`, and a time zone that doesn't exist.
+
+### For the owner to decide
+As above, each was seen, and keeps to the written rules.
+
+9. **Names that look alike can still be two.** Slot `A1`, listed again with a Cyrillic `А`, is packed
+   twice, in two rows that look the same. So is a slot under both `Joe's` and `Joe’s`. With 2 of
+   `Lay's` and 50 of `Lay’s` in stock, a `Lay's` slot gets 2 and "out of stock". README.md's
+   "treating names that look the same as one" covers only spaces, accents and invisible characters.
+10. **An empty machine comes first, even if that makes the days of supply far less even.** With
+    `A,A1,Cola,24,0.01,0` and `B,A1,Cola,24,20,1`, the only cola goes to A. It then has 100 days of
+    supply, while B runs out in about an hour.
+11. **A full slow slot can keep its machine's best slot empty,** which is case 4 the other way round.
+    With `A,A1,Cola,20,0.1,20`, `A,A2,Cola,20,5,0` and `B,A1,Cola,20,5,10`, all 10 colas go to B.
+    That's right only if A's buyers move to A1.
+12. **"Out of stock" can hide a full tote.** With `A,A1,Cola,20,10,0`, `B,A1,Cola,20,1,15`, 15 colas
+    and `--tote 10`, A gets 1 day of supply and B 20. A is told "out of stock", though more stock
+    wouldn't help it, and a larger tote would.
+13. **A slots file with only its header prints nothing, and exits with 0.** An export that lost all
+    of its rows gives no warning.
+14. **Only A to Z are in alphabetical order.** `Zoo` comes before `École`, and `Банк` before `аптека`.
+    That also decides ties, and who gets the last sample.

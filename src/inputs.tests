@@ -3,6 +3,7 @@ import ./samples { cola_lot, cola_slot, day }
 
 const slots_header = "machine,slot,product,capacity,daily_sales,contents\n"
 const stock_header = "product,quantity,expires\n"
+const stray_quote = "a cell runs over several lines and may hide a row, so look for a stray quote"
 
 fn slots_mistake(rows: Str) -> Text {
   _ = read_slots(slots_header + rows) catch e { return "{e.line}: {e.message}" }
@@ -67,6 +68,80 @@ test "no other columns change what's read" (others: List<(OtherColumn, u8, Text)
   file.write_row(header)
   file.write_row(row)
   expect read_stock(file.take_text()) == [cola_lot(12, 3)]
+}
+
+// Each row of a file is a name of its own, and then `rest`.
+table FileKind | header: Str                | rest: Str {
+  slots        | "machine,slot,product,capacity,daily_sales,contents" | "A1,Cola,10,1,0"
+  stock        | "product,quantity,expires" | "12,2027-01-09"
+  sizes        | "product,size"             | "3"
+}
+
+fn FileKind.rows_read(self, text: Str) -> Int {
+  match self {
+    :slots => read_slots(text).size
+    :stock => read_stock(text).size
+    :sizes => read_sizes(text).size
+  }
+}
+
+fn mistake_in(kind: FileKind, text: Str) -> Text {
+  _ = kind.rows_read(text) catch e { return "{e.line}: {e.message}" }
+  "no mistake"
+}
+
+// Returns the lines of a file that's typed by hand, with nothing escaped. `notes` is a whole
+// column, from its heading down.
+fn FileKind.with_notes(self, column: Int, notes: [Str]) -> List<Text> {
+  List.filled_by(notes.size, line => {
+    typed: Text = if line == 0 { @header } else { "N{line},{@rest}" }
+    var cells = typed.split(',').list()
+    cells.insert(column, notes[line])
+    cells.join(",")
+  })
+}
+
+table Note     | typed: Str {
+  blank        | ""
+  words        | "new door"
+  ditto        | `"`
+  spaced_ditto | `" `
+  opening      | `"big`
+  inches       | `12"`
+}
+
+test "a file is refused or read whole, whatever quotes its notes have" (notes: [Note; 5], at: u8) {
+  kind = each(FileKind.all)
+  column = Int(at) % (kind.header.count(",") + 2)
+  text = kind.with_notes(column, notes.map(note => note.typed)).join(each("\n", "\r\n", "\n\n"))
+  rows = kind.rows_read(text) catch _ {
+    expect text.has('"')
+    return
+  }
+
+  expect rows == 4
+}
+
+test "two ditto marks are reported at the first, in any column of any two lines" {
+  (kind, line_end) = (each(FileKind.all), each("\n", "\r\n", "\r"))
+  column = each(0..kind.header.count(",") + 2)
+  for first in 0..4 {
+    for second in first + 1..4 {
+      notes = List.filled_by(4, line => if line == first or line == second { `"` } else { "x" })
+      lines = kind.with_notes(column, notes)
+      merged = lines[first..=second].join(line_end)
+      text = (lines[..first] + [merged] + lines[second + 1..]).join("\n")
+      expect mistake_in(kind, text) == "{first + 1}: {stray_quote}"
+    }
+  }
+}
+
+test "a note is refused just if it has several lines, and as many commas as a row" {
+  (kind, commas, line_end) = (each(FileKind.all), each(0..9), each("", "\n", "\r\n"))
+  note = "\"Bay{",".repeat(commas)}{line_end}top\""
+  text = kind.with_notes(each(0, 2), ["note", "\"two\nlines\"", note]).join("\n")
+  hides_row = line_end != "" and commas >= text.lines()[0].count(",")
+  expect mistake_in(kind, text) == if hides_row { "4: {stray_quote}" } else { "no mistake" }
 }
 
 test "rows of one product and date are added up" {

@@ -27,6 +27,7 @@
 11. A tote that holds each of the lists that are printed without `--tote` changes only the titles.
 12. A slot with no sales never gets more than one item, and gets none unless it was empty and
     `--samples` was given.
+13. A file with two ditto marks in an ignored column is either refused, or read with all of its rows.
 
 ## Other rules
 - A tie in days of supply goes to the faster seller, then to the earlier machine name, and then to
@@ -47,6 +48,7 @@
 - Stock rows with the same product and date are added up, and refused if they pass a billion.
 - The first mistake in a file, such as contents above capacity, stops the run before any list is
   printed, and is reported with its line, in that line's spelling. Empty rows are skipped.
+- A cell that could hide a row is refused in the header too. A lone CR in it counts as a line break.
 - With `--sizes`, a product needs a size even if its slots are full or have no sales. A product that
   only the stock file has needs none. The sizes of extra products are checked like the rest.
 - When several products have no size, the refusal names the first in the slots file, in that row's

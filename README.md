@@ -90,6 +90,11 @@ ignored. Counts are whole numbers from 0 to a billion. An export with semicolons
 between lines, or in another encoding is refused: save the file again as comma-separated UTF-8, with
 LF or CRLF line ends.
 
+Two stray quotes, such as ditto marks in a notes column, would make one cell of the rows between
+them. So a cell is refused if it runs over several lines and has enough commas to hide a row: at
+least the number of columns less one. A real note of that shape is refused too, so put it on one
+line or take out some commas.
+
 | Slots file | |
 |-|-|
 | `machine`, `slot` | Names. Each slot of a machine is listed once. |

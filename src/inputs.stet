@@ -74,6 +74,7 @@ fn each_row(text: Str, columns: [Str], handle: fn(Row) fails Mistake) {
     var reader = csv.reader(text, ',')
     names = read_header(edit reader, columns)
     while next_filled_row(edit reader) {
+      refuse_hidden_rows(reader, names.size)
       if reader.row.size != names.size {
         fail csv.ParseError { line: reader.line, kind: :wrong_cell_count }
       }
@@ -93,6 +94,7 @@ fn each_row(text: Str, columns: [Str], handle: fn(Row) fails Mistake) {
 fn read_header(edit reader: csv.Reader, columns: [Str]) -> List<Text> {
   var names = List<Text>()
   if next_filled_row(edit reader) { names = reader.row.map(name => as_seen(name).lower_ascii()) }
+  refuse_hidden_rows(reader, names.size)
   if columns.any(column => names.count(name => name == column) > 1) {
     fail csv.ParseError { line: reader.line, kind: :duplicate_column }
   }
@@ -104,6 +106,19 @@ fn read_header(edit reader: csv.Reader, columns: [Str]) -> List<Text> {
   }
 
   names
+}
+
+// Two stray quotes, such as ditto marks, make one cell of all that's between them. If they're in
+// the same column, the merged row still has the right number of cells.
+fn refuse_hidden_rows(reader: csv.Reader, column_count: Size) {
+  for cell in reader.row {
+    if (cell.has('\n') or cell.has('\r')) and cell.count(",") >= column_count - 1 {
+      fail Mistake {
+        line: reader.line,
+        message: "a cell runs over several lines and may hide a row, so look for a stray quote",
+      }
+    }
+  }
 }
 
 fn next_filled_row(edit reader: csv.Reader) -> Bool {

@@ -775,3 +775,33 @@ test "a note may have several lines or many commas, if it couldn't hide a row" w
     expect run_command("slots stock --date 2027-01-06") == CommandResult { stdout: expected }
   })
 }
+
+test "a name is the same with any apostrophe or hyphen, and has the plain one" with scenarios {
+  slot_rows: List<Text> = ["Joe’s,A1,Lay's,10,2,0", "Joe's,A\u{2010}2,Coca\u{2011}Cola,6,1,0"]
+  stock_rows: List<Text> = [
+    "Lay's,2,2027-09-01",
+    "Lay’s,5,2027-09-01",
+    "LAY‘S,50,2027-09-01",
+    "Coca-Cola,2,2027-09-01",
+    "Coca\u{2013}Cola,3,2027-09-01",
+  ]
+  expected = """
+    == Joe's: 15 items for 2027-01-06 ==
+    Slot  Product    Count  Expires
+    A1    Lay's         10  2027-09-01
+    A-2   Coca-Cola      5  2027-09-01
+    Not full after loading:
+      A-2  Coca-Cola  5 of 6  out of stock
+
+    """
+  with_tool(() => {
+    expect run_on(slot_rows, stock_rows) == CommandResult { stdout: expected }
+  })
+}
+
+test "a slot that's listed again with another apostrophe is refused" with scenarios {
+  with_tool(() => {
+    expect run_on(["Joe's,A1,Cola,10,2,0", "Joe’s,A1,Cola,10,2,0"], ["Cola,50,2027-09-01"])
+      == refused("slots:3: slot A1 of Joe's is already on line 2")
+  })
+}

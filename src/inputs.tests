@@ -286,6 +286,39 @@ test "a letter is the same whether its accent is joined to it or not, but not wi
   }
 }
 
+table Mark        | typed: Str | plain: Str {
+  apostrophe      | "'"        | "'"
+  left_quote      | "\u{2018}" | "'"
+  right_quote     | "\u{2019}" | "'"
+  minus           | "-"        | "-"
+  hyphen          | "\u{2010}" | "-"
+  no_break_hyphen | "\u{2011}" | "-"
+  en_dash         | "\u{2013}" | "-"
+  letter          | "é"        | "é"
+}
+
+test "every name in every file is read with plain apostrophes and hyphens" (marks: List<Mark>) {
+  all_marks = marks + [each(Mark.all)]
+  typed = all_marks.map(mark => mark.typed).join("")
+  plain = all_marks.map(mark => mark.plain).join("")
+  expect read_slots(slots_header + "{typed},{typed},{typed},9,1,0")
+    == [Slot { ..cola_slot(plain, 9, 1, name: plain), product: plain }]
+  expect read_stock(stock_header + "{typed},2,2027-01-09\n{plain},50,2027-01-09")
+    == [Lot { ..cola_lot(52, 3), product: plain }]
+  expect read_sizes("product,size\n{typed},3") == Map.of_pairs([(caseless(plain), 3)])
+}
+
+test "other look-alikes are still two names" {
+  (a, b) =
+    each(("A", "\u{410}"), ("'", "`"), ("'", "\u{2bc}"), ("-", "\u{2012}"), ("-", "\u{2014}"))
+  expect read_stock(stock_header + "{a},1,2027-01-09\n{b},1,2027-01-09").size == 2
+}
+
+test "a row's hyphens can all be swapped, even those in its date" {
+  hyphen = each("\u{2010}", "\u{2011}", "\u{2013}")
+  expect_no_change(text => text.replace("-", hyphen))
+}
+
 test "a number that's malformed or out of range is refused" {
   sales = each("", ".", "-1", "-0.0000001", "1.0000000x", "1.0000000e3", "NaN", "1000001", "1.2.3")
   expect slots_mistake("Gym,A1,Cola,10,{sales},3")

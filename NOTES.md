@@ -28,6 +28,8 @@
 12. A slot with no sales never gets more than one item, and gets none unless it was empty and
     `--samples` was given.
 13. A file with two ditto marks in an ignored column is either refused, or read with all of its rows.
+14. Swapping `'`, U+2018 and U+2019 for each other in any row changes nothing in the lists. Nor does
+    swapping `-`, U+2010, U+2011 and U+2013, even in a date.
 
 ## Other rules
 - A tie in days of supply goes to the faster seller, then to the earlier machine name, and then to

@@ -121,10 +121,12 @@ its last number is read with the smaller number.
 ## Names
 Two names of a machine, a slot or a product are one if they differ only by capitals, within a file
 or between files. That goes letter for letter, in any alphabet: `É` is `é`, but `ß` isn't `ss`.
-Several spaces in a row count as one, and print as one.
+Several spaces in a row count as one, and print as one. The curly apostrophes U+2018 and U+2019 are
+read and printed as `'`, and the hyphens U+2010, U+2011 and U+2013 as `-`, so `Lay’s` is `Lay's`.
 
-Names that differ in another way that shows are still two, such as `A1` and `A01`, or `Cafe` and
-`Café`. The Turkish `ı` and `İ` match only themselves, so `Işık` and `IŞIK` are two as well.
+Other look-alikes are still two names, such as a Latin `A` and a Cyrillic `А`. So are `A1` and
+`A01`, or `Cafe` and `Café`. The Turkish `ı` and `İ` match only themselves, so `Işık` and `IŞIK` are
+two as well.
 
 The lists use the slots file's spelling. If it spells a machine or a product in several ways, they
 use the one that comes first by character code: `GYM`, then `Gym`, then `gym`. Ties go by that
@@ -208,8 +210,8 @@ Only tested:
   compares the plan with one that's made by following the rules for totes and samples slowly.
 - That when several samples want the last room in a tote, the earlier slots get it.
 - Who wins a tie, the order of names such as A2 and A10, and which day is today.
-- Reading the files' cells, treating names that look the same as one, adding up the stock's rows,
-  and refusing a mistake.
+- Reading the files' cells, evening out their spaces, accents, apostrophes and hyphens, adding up
+  the stock's rows, and refusing a mistake, such as stray quotes that would hide a row.
 - Laying the rows out as a table, and the lines under "Not full after loading". Which products have
   good stock left, and their latest dates, is proved, but not the reason that each slot is given.
 

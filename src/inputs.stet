@@ -129,8 +129,8 @@ fn next_filled_row(edit reader: csv.Reader) -> Bool {
   false
 }
 
-// Returns a cell as a person sees it, so that two which look the same are equal: with no invisible
-// characters, one plain space between words and none at the ends, and one way to write each accent.
+// Returns a cell as a person sees it: with no invisible characters, one plain space between words
+// and none at the ends, plain apostrophes and hyphens, and one way to write each accent.
 fn as_seen(cell: Str) -> Text {
   // This is only for speed.
   if cell.bytes.is_ascii() and not cell.contains("  ") { return unicode.trim(cell) }
@@ -142,11 +142,17 @@ fn as_seen(cell: Str) -> Text {
     } else if c.is_space() {
       if not seen.ends_with(" ") { seen.push(' ') }
     } else if not unicode.is_default_ignorable(c) {
-      seen.push_char(c)
+      seen.push_char(plain_mark(c))
     }
   }
 
   unicode.nfc(unicode.trim(seen))
+}
+
+table plain_mark(c: Char) -> Char {
+  '\u{2018}' or '\u{2019}'               => '\''
+  '\u{2010}' or '\u{2011}' or '\u{2013}' => '-'
+  else                                   => c
 }
 
 fn Row.slot(self) -> Slot {

@@ -1,35 +1,23 @@
 // Writes a plan as one packing list for each machine.
 part proofs/lists
 
-import time { Date }
 import unicode
 import ./plans { Batch, Plan, Refill }
+import ./reasons { ShortSlot }
 import ./slots { Slot }
-
-// Why a slot isn't full after its refill.
-table Shortage | reason: Str {
-  no_sales     | "no sales"
-  unlisted     | "not in the stock file"
-  out_of_stock | "out of stock"
-  too_old      | "what's left would expire first"
-  no_room      | "no room in the tote"
-}
-
-// What the warehouse ends up with, by product.
-data Leftovers { shortages: Map<Text, Shortage>, newest: Map<Text, Date> }
 
 pub fn packing_lists(plan: Plan) -> Text {
   // The output is each machine's list, and nothing else.
   claim result
     == by_machine(plan)
       .map(refills => {
-        items_to_load(plan, refills) + slots_left_short(plan, refills, leftovers_of(plan))
+        items_to_load(plan, refills) + slots_left_short(plan, refills, short_by_machine(plan))
       })
       .join("\n")
 
-  leftovers = leftovers_of(plan)
+  short = short_by_machine(plan)
   by_machine(plan)
-    .map(refills => items_to_load(plan, refills) + slots_left_short(plan, refills, leftovers))
+    .map(refills => items_to_load(plan, refills) + slots_left_short(plan, refills, short))
     .join("\n")
 }
 
@@ -101,90 +89,19 @@ spec fn row_for(plan: Plan, slot: Slot, batch: Batch) -> List<Text> {
   [slot.name, lot.product, "{batch.count}", "{lot.expires}"]
 }
 
-fn slots_left_short(plan: Plan, refills: [Refill], leftovers: Leftovers) -> Text {
-  rows = refills.filter(refill => refill.has_room()).map(refill => {
+fn short_by_machine(plan: Plan) -> Map<Text, List<ShortSlot>> {
+  reasons.short_slots(plan).group_by(short => plan.refills[short.at].slot.machine)
+}
+
+fn slots_left_short(plan: Plan, refills: [Refill], all_short: Map<Text, List<ShortSlot>>) -> Text {
+  short_slots = all_short.get(refills[0].slot.machine) else return ""
+  rows = short_slots.map(short => {
+    refill = plan.refills[short.at]
     slot = refill.slot
     fullness = "{refill.filled} of {slot.capacity}"
-    reason = shortage(refill, plan.delivery, leftovers).reason
-    row: List<Text> = ["  {slot.name}", slot.product, fullness, reason]
+    row: List<Text> = ["  {slot.name}", slot.product, fullness, short.shortage.reason]
     row
   })
 
-  if rows.is_empty() { return "" }
   "Not full after loading:\n" + unicode.format_table(rows, [:left, :left, :right])
-}
-
-fn shortage(refill: Refill, delivery: Date, leftovers: Leftovers) -> Shortage {
-  slot = refill.slot
-  if not slot.sells() { return :no_sales }
-
-  // The sharing only leaves behind an item that this slot could use if it doesn't fit the tote.
-  if leftovers.newest.get(slot.product) is some(expires)
-      and slot.stays_fresh(refill.filled, delivery, expires) {
-    return :no_room
-  }
-
-  leftovers.shortages.get(slot.product) else :unlisted
-}
-
-fn leftovers_of(plan: Plan) -> Leftovers {
-  Leftovers { shortages: shortages_by_product(plan), newest: newest_by_product(plan) }
-}
-
-// Returns the latest date that's left of each product. If any item would stay fresh, that one
-// would.
-fn newest_by_product(plan: Plan) -> Map<Text, Date> {
-  claim every at, lot in plan.lots {
-    if plan.left[at] > 0 {
-      result.get(lot.product) is some(date) and lot.expires <= date
-    }
-  }
-
-  claim every product, date in result {
-    any at, lot in plan.lots {
-      plan.left[at] > 0 and lot.product == product and lot.expires == date
-    }
-  }
-
-  var dates = Map<Text, Date>()
-  for at, lot in plan.lots {
-    if plan.left[at] == 0 { continue }
-    edit newest = dates.get_or_insert(lot.product, lot.expires)
-    if newest < lot.expires { newest = lot.expires }
-  }
-
-  dates
-}
-
-// Returns, for each product in the stock file, why a slot that sells it would be left short, if
-// nothing that's left would stay fresh there.
-fn shortages_by_product(plan: Plan) -> Map<Text, Shortage> {
-  claim every product: Text {
-    result.get(product) == stock_shortage(plan, product, plan.lots.size)
-  }
-
-  var shortages = Map<Text, Shortage>()
-  for at, lot in plan.lots {
-    invariant every product: Text { shortages.get(product) == stock_shortage(plan, product, at) }
-
-    edit product_shortage = shortages.get_or_insert(lot.product, :out_of_stock)
-    if plan.left[at] > 0 and lot.expires >= plan.delivery { product_shortage = :too_old }
-  }
-
-  shortages
-}
-
-// What the first `size` lots say about a product. It's only out of stock if the warehouse has none
-// left that's good on the day of the delivery.
-spec fn stock_shortage(plan: Plan, product: Str, size: Int) -> Shortage? {
-  require 0 <= size <= plan.lots.size
-
-  if every lot in 0..size { plan.lots[lot].product != product } { return none }
-  is_used_up = every lot in 0..size {
-    if plan.lots[lot].product == product {
-      plan.left[lot] == 0 or time.days_between(plan.delivery, plan.lots[lot].expires) < 0
-    }
-  }
-
-  if is_used_up { :out_of_stock } else { :too_old }
 }

@@ -1,0 +1,103 @@
+// Says why each slot is left short. This only reads the plan, so it changes nothing that's packed.
+import time { Date }
+import ./plans { Plan }
+
+// Why a slot isn't full after its refill.
+pub table Shortage | reason: Str {
+  no_sales         | "no sales"
+  unlisted         | "not in the stock file"
+  out_of_stock     | "out of stock"
+  too_old          | "what's left would expire first"
+  no_room          | "no room in the tote"
+}
+
+// `at` is an index into `Plan.refills`.
+pub data ShortSlot { at: Size, shortage: Shortage }
+
+// What became of the stock, by product.
+data Outcome { shortages: Map<Text, Shortage>, newest: Map<Text, Date> }
+
+// Returns the slots that aren't full after loading, in the plan's order.
+pub fn short_slots(plan: Plan) -> List<ShortSlot> {
+  outcome = Outcome { shortages: shortages_by_product(plan), newest: newest_by_product(plan) }
+  var found = List<ShortSlot>()
+  for at, refill in plan.refills {
+    if refill.has_room() {
+      found.push(ShortSlot { at, shortage: shortage(plan, at, outcome) })
+    }
+  }
+
+  found
+}
+
+fn shortage(plan: Plan, at: Size, outcome: Outcome) -> Shortage {
+  refill = plan.refills[at]
+  slot = refill.slot
+  if not slot.sells() { return :no_sales }
+
+  // The sharing only leaves behind an item that this slot could use if it doesn't fit the tote.
+  if outcome.newest.get(slot.product) is some(expires)
+      and slot.stays_fresh(refill.filled, plan.delivery, expires) {
+    return :no_room
+  }
+
+  outcome.shortages.get(slot.product) else :unlisted
+}
+
+// Returns the latest date that's left of each product. If any item would stay fresh, that one
+// would.
+fn newest_by_product(plan: Plan) -> Map<Text, Date> {
+  claim every at, lot in plan.lots {
+    if plan.left[at] > 0 {
+      result.get(lot.product) is some(date) and lot.expires <= date
+    }
+  }
+
+  claim every product, date in result {
+    any at, lot in plan.lots {
+      plan.left[at] > 0 and lot.product == product and lot.expires == date
+    }
+  }
+
+  var dates = Map<Text, Date>()
+  for at, lot in plan.lots {
+    if plan.left[at] == 0 { continue }
+    edit newest = dates.get_or_insert(lot.product, lot.expires)
+    if newest < lot.expires { newest = lot.expires }
+  }
+
+  dates
+}
+
+// Returns, for each product in the stock file, why a slot that sells it would be left short, if
+// nothing that's left would stay fresh there.
+fn shortages_by_product(plan: Plan) -> Map<Text, Shortage> {
+  claim every product: Text {
+    result.get(product) == stock_shortage(plan, product, plan.lots.size)
+  }
+
+  var shortages = Map<Text, Shortage>()
+  for at, lot in plan.lots {
+    invariant every product: Text { shortages.get(product) == stock_shortage(plan, product, at) }
+
+    edit product_shortage = shortages.get_or_insert(lot.product, :out_of_stock)
+    if plan.left[at] > 0 and lot.expires >= plan.delivery { product_shortage = :too_old }
+  }
+
+  shortages
+}
+
+// What the first `size` lots say about a product. It's only out of stock if the warehouse has none
+// left that's good on the day of the delivery.
+spec fn stock_shortage(plan: Plan, product: Str, size: Int) -> Shortage? {
+  require 0 <= size <= plan.lots.size
+
+  if every lot in 0..size { plan.lots[lot].product != product } { return none }
+  is_used_up = every lot in 0..size {
+    if plan.lots[lot].product == product {
+      plan.left[lot] == 0 or time.days_between(plan.delivery, plan.lots[lot].expires) < 0
+    }
+  }
+
+  if is_used_up { :out_of_stock } else { :too_old }
+}

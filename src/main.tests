@@ -371,7 +371,7 @@ test "stock that doesn't fit one tote is there for the other machines" with scen
     A1    Cola         6  2027-09-01
     A2    Chips        6  2027-09-01
     Not full after loading:
-      A1  Cola   6 of 24  out of stock
+      A1  Cola   6 of 24  no room in the tote
       A2  Chips  6 of 20  no room in the tote
 
     == Library: 9 items for 2027-01-06, tote 9 of 12 ==
@@ -803,5 +803,53 @@ test "a slot that's listed again with another apostrophe is refused" with scenar
   with_tool(() => {
     expect run_on(["Joe's,A1,Cola,10,2,0", "Joe’s,A1,Cola,10,2,0"], ["Cola,50,2027-09-01"])
       == refused("slots:3: slot A1 of Joe's is already on line 2")
+  })
+}
+
+test "a full tote is blamed if a better supplied machine or a sample got the stock" with scenarios {
+  slot_rows: List<Text> = [
+    "A,A1,Cola,20,10,0", "B,A1,Cola,20,1,15", "C,A1,Tea,20,10,0", "D,A1,Tea,20,1,0",
+    "E,A1,Gum,20,1,0", "F,A1,Gum,5,0,0",
+  ]
+  stock_rows: List<Text> = ["Cola,15,2027-09-01", "Tea,12,2027-09-01", "Gum,11,2027-09-01"]
+  expected = """
+    == A: 10 items for 2027-01-06, tote 10 of 10 ==
+    Slot  Product  Count  Expires
+    A1    Cola        10  2027-09-01
+    Not full after loading:
+      A1  Cola  10 of 20  no room in the tote
+
+    == B: 5 items for 2027-01-06, tote 5 of 10 ==
+    Slot  Product  Count  Expires
+    A1    Cola         5  2027-09-01
+
+    == C: 10 items for 2027-01-06, tote 10 of 10 ==
+    Slot  Product  Count  Expires
+    A1    Tea         10  2027-09-01
+    Not full after loading:
+      A1  Tea  10 of 20  out of stock
+
+    == D: 2 items for 2027-01-06, tote 2 of 10 ==
+    Slot  Product  Count  Expires
+    A1    Tea          2  2027-09-01
+    Not full after loading:
+      A1  Tea  2 of 20  out of stock
+
+    == E: 10 items for 2027-01-06, tote 10 of 10 ==
+    Slot  Product  Count  Expires
+    A1    Gum         10  2027-09-01
+    Not full after loading:
+      A1  Gum  10 of 20  no room in the tote
+
+    == F: 1 item for 2027-01-06, tote 1 of 10 ==
+    Slot  Product  Count  Expires
+    A1    Gum          1  2027-09-01
+    Not full after loading:
+      A1  Gum  1 of 5  no sales
+
+    """
+  with_tool(() => {
+    expect run_on(slot_rows, stock_rows, "--tote 10 --samples")
+      == CommandResult { stdout: expected }
   })
 }

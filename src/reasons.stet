@@ -1,5 +1,6 @@
 // Says why each slot is left short. This only reads the plan, so it changes nothing that's packed.
 import time { Date }
+import ./fairness
 import ./plans { Plan }
 
 // Why a slot isn't full after its refill.
@@ -19,6 +20,12 @@ data Outcome { shortages: Map<Text, Shortage>, newest: Map<Text, Date> }
 
 // Returns the slots that aren't full after loading, in the plan's order.
 pub fn short_slots(plan: Plan) -> List<ShortSlot> {
+  // A slot that sells blames its tote just if there was an item to spare for it.
+  claim every short in result {
+    (short.shortage == :no_room)
+      == (fairness.wants_more(plan, short.at) or fairness.is_passed_over(plan, short.at))
+  }
+
   outcome = Outcome { shortages: shortages_by_product(plan), newest: newest_by_product(plan) }
   var found = List<ShortSlot>()
   for at, refill in plan.refills {

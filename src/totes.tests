@@ -99,8 +99,12 @@ fn Route.dates_left(self, loaded: Loaded, at: Int) -> List<Int> {
 
 // Returns the days left on the warehouse's oldest item that this slot could take, tote aside.
 fn Route.oldest_for(self, loaded: Loaded, at: Int) -> Int? {
-  if @halves(at) == 0 or @held(loaded, at) == @slots[at].capacity { return none }
-  @dates_left(loaded, at).filter(days => @held(loaded, at) * 2 <= days * @halves(at)).min()
+  @dates_left(loaded, at).filter(days => @could_hold(loaded, at, days)).min()
+}
+
+fn Route.could_hold(self, loaded: Loaded, at: Int, days: Int) -> Bool {
+  held = @held(loaded, at)
+  @halves(at) > 0 and held < @slots[at].capacity and held * 2 <= days * @halves(at)
 }
 
 fn Route.sample_for(self, loaded: Loaded, at: Int) -> Int? {
@@ -177,23 +181,48 @@ test "no tote is overfilled, and its room goes to what would run out first" (see
   }
 }
 
+// Looks at every item of this slot's product, wherever it ended up.
+fn Route.reason(self, loaded: Loaded, at: Int) -> Text {
+  slot = @slots[at]
+  if @halves(at) == 0 { return "no sales" }
+  if not @lots.any(lot => lot.product == slot.product) { return "not in the stock file" }
+
+  is_passed_over = @places().any(other => {
+    @slots[other].product == slot.product
+      and loaded[other].any(days => @could_hold(loaded, at, days))
+      and (@halves(other) == 0
+        or @slots[other].machine != slot.machine
+          and @supply(loaded, other, 1).0 > @supply(loaded, at).0)
+  })
+
+  if is_passed_over or @oldest_for(loaded, at) is not none { return "no room in the tote" }
+  if @dates_left(loaded, at).any(days => days >= 0) { return "what's left would expire first" }
+  "out of stock"
+}
+
 test "the lists show the room used, and blame the tote for just what it kept out" (seed: u64) {
   var rng = random.new(seed)
   with_samples = each(false, true)
-  route = small_route(edit rng, with_samples)
+  for _ in 0..10 { expect_true_lists(small_route(edit rng, with_samples)) }
+}
+
+fn expect_true_lists(route: Route) {
   loaded = loaded_by(route.plan())
   for list in lists.packing_lists(route.plan()).split_text("\n\n") {
     if list.is_empty() { continue }
     machine = list.trim_prefix("== ").cut(':').0
     expect list.contains(", tote {route.used(loaded, machine)} of {route.tote.room} ==")
 
-    blamed = list.lines().filter(line => line.ends_with("no room in the tote"))
-    expect blamed.map(line => copy line.trim().cut(' ').0)
-      == route.places()
-        .filter(
-          at => route.slots[at].machine == machine and route.oldest_for(loaded, at) is not none
-        )
-        .map(at => route.slots[at].name)
+    lines = list.lines().filter(line => line.starts_with("  "))
+    short = route.places().filter(at => {
+      route.slots[at].machine == machine and route.held(loaded, at) < route.slots[at].capacity
+    })
+
+    expect lines.map(line => copy line.trim().cut(' ').0) == short.map(at => route.slots[at].name)
+    for index, at in short {
+      expect lines[index].ends_with("  {route.reason(loaded, at)}")
+      if lines[index].contains("tote") { expect route.size(at) > route.spare_room(loaded, at) }
+    }
   }
 }
 

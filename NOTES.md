@@ -30,6 +30,8 @@
 13. A file with two ditto marks in an ignored column is either refused, or read with all of its rows.
 14. Swapping `'`, U+2018 and U+2019 for each other in any row changes nothing in the lists. Nor does
     swapping `-`, U+2010, U+2011 and U+2013, even in a date.
+15. The reasons change nothing that's packed, and the tote is only blamed when it has no room for
+    one more of that product.
 
 ## Other rules
 - A tie in days of supply goes to the faster seller, then to the earlier machine name, and then to
@@ -40,8 +42,8 @@
 - An item that expires on the delivery day can only go at the front of an empty slot. Stock that
   has already expired is passed over, and counts as out of stock.
 - The items in a slot with no sales aren't part of its machine's days of supply.
-- A slot's reason for being short goes by what's left after the samples. So it's "out of stock" if a
-  sample took the last item, even one that was too old for that slot or didn't fit its tote.
+- Unless its tote is to blame, a slot that sells gets its reason from what's left after the samples.
+  So it's "out of stock" if a sample took the last item, and that was too old for this slot.
 - Daily sales are rounded down to six places. Less than a millionth is no sales, for samples too.
 - A cell loses the spaces around it and its invisible characters, such as a zero-width space or a
   joiner. Every kind of space is a plain one, and an accent is the same however it was typed. Names

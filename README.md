@@ -59,8 +59,12 @@ in the machine takes none. In example/sizes.csv, a cola takes 3, a sandwich 2 an
       B1  Gum        4 of 10  no sales
 
 The gym's tote runs out at about three days of each product, and the cola that doesn't fit there
-goes to the library. A slot's reason is "no room in the tote" if the warehouse ends up with an item
-that would stay fresh at its back. `--sizes` without `--tote` is a mistake in the command.
+goes to the library. `--sizes` without `--tote` is a mistake in the command.
+
+A short slot that sells is told "no room in the tote" if an item that would stay fresh at its back:
+- is left in the warehouse;
+- went to another machine that, even without it, ends up with more days of supply than this one; or
+- went as a sample.
 
 ## Samples for new slots
 A slot with no sales gets nothing, so one that's given a new product would stay empty. With

@@ -2,6 +2,7 @@
 import time { Date }
 import ./fairness
 import ./plans { Plan }
+import ./spares
 
 // Why a slot isn't full after its refill.
 pub table Shortage | reason: Str {
@@ -15,8 +16,8 @@ pub table Shortage | reason: Str {
 // `at` is an index into `Plan.refills`.
 pub data ShortSlot { at: Size, shortage: Shortage }
 
-// What became of the stock, by product.
-data Outcome { shortages: Map<Text, Shortage>, newest: Map<Text, Date> }
+// What became of the stock. The maps are by product, and the list is by slot.
+data Outcome { shortages: Map<Text, Shortage>, newest: Map<Text, Date>, passed_over: List<Bool> }
 
 // Returns the slots that aren't full after loading, in the plan's order.
 pub fn short_slots(plan: Plan) -> List<ShortSlot> {
@@ -26,7 +27,12 @@ pub fn short_slots(plan: Plan) -> List<ShortSlot> {
       == (fairness.wants_more(plan, short.at) or fairness.is_passed_over(plan, short.at))
   }
 
-  outcome = Outcome { shortages: shortages_by_product(plan), newest: newest_by_product(plan) }
+  outcome = Outcome {
+    shortages: shortages_by_product(plan),
+    newest: newest_by_product(plan),
+    passed_over: spares.passed_over(plan),
+  }
+
   var found = List<ShortSlot>()
   for at, refill in plan.refills {
     if refill.has_room() {
@@ -42,7 +48,9 @@ fn shortage(plan: Plan, at: Size, outcome: Outcome) -> Shortage {
   slot = refill.slot
   if not slot.sells() { return :no_sales }
 
-  // The sharing only leaves behind an item that this slot could use if it doesn't fit the tote.
+  // The sharing only passes this slot over, or leaves behind an item that it could use, if that
+  // item doesn't fit the tote.
+  if outcome.passed_over[at] { return :no_room }
   if outcome.newest.get(slot.product) is some(expires)
       and slot.stays_fresh(refill.filled, plan.delivery, expires) {
     return :no_room

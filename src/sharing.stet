@@ -16,8 +16,8 @@ import ./totes { Tote }
 
 // These limits keep the product of the two in an i128. Each is enough for over 250 million of the
 // largest slots in one machine.
-type Items = i128 where 0 <= it <= 1 << 58
-type Sales = i128 where 0 < it <= 1 << 68
+pub type Items = i128 where 0 <= it <= 1 << 58
+pub type Sales = i128 where 0 < it <= 1 << 68
 
 // The items in a machine or in one slot, and how fast they sell. Days of supply are the one divided
 // by the other, which is kept as a fraction so that equal supplies compare as equal.

@@ -84,11 +84,12 @@ check_lists() { awk -F '[ ,:]+' -v room="$1" -v least="$2" '
       short++; days = days_needed(at, held[at])
       supply = items[group[at]] / sales[group[at]]
       lacking = room ? used[machine_of[at]] + size[product[at]] - room : 0
-      if ((days <= longest[product[at]]) != (at in blamed)) refuse("wrong reason: line " at)
+      is_left = days <= longest[product[at]]; passed_over = supply < spare[product[at], days]
+      if ((is_left || passed_over) != (at in blamed)) refuse("wrong reason: line " at)
       if (lacking <= 0) {
-        if (days <= longest[product[at]]) refuse("left short, with stock to fill it: line " at)
-        if (supply < spare[product[at], days]) refuse("unfair: line " at)
-      } else if (at in blamed) {
+        if (is_left) refuse("left short, with stock to fill it: line " at)
+        if (passed_over) refuse("unfair: line " at)
+      } else if (is_left) {
         crowded++
         if (supply < frees[machine_of[at], lacking]) refuse("room is misused: line " at)
       }

@@ -1,0 +1,111 @@
+// Finds the slots that were passed over, for a sample or for a machine that had more to spare.
+import time { Date }
+import ./plans { Plan, Refill }
+import ./sharing { Items, Sales }
+
+// A machine's days of supply of one product, as a fraction.
+data Supply { items: Items, daily_millionths: Sales }
+
+// Where a packed item went: to a slot with no sales, or to a machine that ends up with this supply.
+type Holder = sample | machine(Supply)
+
+// An item that another slot might have had.
+data Spare { expires: Date, holder: Holder }
+
+// One product's packed items, newest first. `best[at]` is the index of the one that's easiest to
+// spare in `items[..=at]`, so that a slot needn't look at them all.
+type Spares { items: List<Spare>, best: List<Size> }
+
+// Says for each of `plan.refills` whether it was passed over.
+pub fn passed_over(plan: Plan) -> List<Bool> {
+  // This is only for speed: the sharing passes no slot over unless its tote is full.
+  if plan.tote is none { return List.filled(plan.refills.size, false) }
+
+  holders = holders_of(plan.refills)
+  all_spares = spares_by_product(plan, best_by_lot(plan.refills, holders))
+  List.filled_by(plan.refills.size, at => {
+    refill = plan.refills[at]
+    refill.has_room()
+      and holders[at] is :machine(supply)
+      and all_spares.get(refill.slot.product) is some(spares)
+      and spares.has_one_for(refill, plan.delivery, supply)
+  })
+}
+
+// Says whether this holder, even without one item, is better off than a machine with `other`.
+fn Holder.can_spare(self, other: Supply) -> Bool {
+  :machine(own) = self else return true
+  (own.items - 1) * other.daily_millionths > other.items * own.daily_millionths
+}
+
+// Says whether this holder would be better off than `rival`, if each gave up an item.
+fn Holder.spares_more(self, rival: Holder) -> Bool {
+  :machine(other) = rival else return false
+  :machine(own) = self else return true
+  (own.items - 1) * other.daily_millionths > (other.items - 1) * own.daily_millionths
+}
+
+// Returns the holder of each refill's items.
+fn holders_of(refills: [Refill]) -> List<Holder> {
+  var supplies = Map<(Text, Text), Supply>()
+  for refill in refills {
+    slot = refill.slot
+    if not slot.sells() { continue }
+
+    key = (copy slot.machine, copy slot.product)
+    if edit supplies.get(key) is some(supply) {
+      supply.items += refill.filled
+      supply.daily_millionths += slot.daily_sales.units
+    } else {
+      supplies[key] = Supply { items: refill.filled, daily_millionths: slot.daily_sales.units }
+    }
+  }
+
+  refills.map(refill => {
+    slot = refill.slot
+    if slot.sells() { Holder.machine(supplies[(slot.machine, slot.product)]) } else { :sample }
+  })
+}
+
+// Returns, for each lot that was packed, the holder that could most easily spare an item of it.
+fn best_by_lot(refills: [Refill], holders: [Holder]) -> Map<Size, Holder> {
+  var found = Map<Size, Holder>()
+  for at, refill in refills {
+    for batch in refill.batches {
+      edit best = found.get_or_insert(batch.lot, holders[at])
+      if holders[at].spares_more(best) { best = holders[at] }
+    }
+  }
+
+  found
+}
+
+fn spares_by_product(plan: Plan, holders: Map<Size, Holder>) -> Map<Text, Spares> {
+  var groups = Map<Text, List<Spare>>()
+  for at, holder in holders {
+    lot = plan.lots[at]
+    groups.get_or_insert(lot.product, []).push(Spare { expires: lot.expires, holder })
+  }
+
+  var found = Map<Text, Spares>()
+  for product, items in groups { found[product] = Spares.new(items) }
+  found
+}
+
+fn Spares.new(take items: List<Spare>) -> Spares {
+  items.sort_with((a, b) => b.expires < a.expires)
+  var best = List<Size>(), leader = 0
+  for at, item in items {
+    if item.holder.spares_more(items[leader].holder) { leader = at }
+    best.push(leader)
+  }
+
+  Spares { items, best }
+}
+
+// Says whether an item that would stay fresh in this slot could be spared for its machine.
+fn Spares.has_one_for(self, refill: Refill, delivery: Date, supply: Supply) -> Bool {
+  fresh =
+    @items.partition_point(item => refill.slot.stays_fresh(refill.filled, delivery, item.expires))
+  fresh > 0 and @items[@best[fresh - 1]].holder.can_spare(supply)
+}

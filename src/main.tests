@@ -624,7 +624,7 @@ test "samples go by machine and then by slot, until they run out" with scenarios
 
     == M10: 0 items for 2027-01-06 ==
     Not full after loading:
-      A1  Mints  0 of 8  no sales
+      A1  Mints  0 of 8  no sample: out of stock
 
     """
   with_tool(() => {
@@ -641,8 +641,8 @@ test "a sample may expire on the delivery day, but not before" with scenarios {
     A1    Wrap         1  2027-01-06
     Not full after loading:
       A1  Wrap   1 of 6  no sales
-      A2  Salad  0 of 6  no sales
-      A3  Soup   0 of 6  no sales
+      A2  Salad  0 of 6  no sample: out of stock
+      A3  Soup   0 of 6  no sample: not in the stock file
 
     """
   with_tool(() => {
@@ -682,7 +682,7 @@ test "the example with samples in the README" with scenarios {
     A1    Cola         22  2027-09-01
     A3    Sandwich      1  2027-01-12
     Not full after loading:
-      A2  Cola      0 of 24  no sales
+      A2  Cola      0 of 24  no sample: out of stock
       A3  Sandwich   1 of 8  no sales
       B1  Gum       4 of 10  no sales
 
@@ -846,6 +846,39 @@ test "a full tote is blamed if a better supplied machine or a sample got the sto
     A1    Gum          1  2027-09-01
     Not full after loading:
       A1  Gum  1 of 5  no sales
+
+    """
+  with_tool(() => {
+    expect run_on(slot_rows, stock_rows, "--tote 10 --samples")
+      == CommandResult { stdout: expected }
+  })
+}
+
+test "a slot that gets no sample is told why" with scenarios {
+  slot_rows: List<Text> = [
+    "Gym,A1,Cola,10,1,0", "Gym,A2,Gum,10,0,0", "Gym,A3,Gumm,10,0,0", "Gym,A4,Soup,10,0,0",
+    "Gym,A5,Gum,10,0,4", "Lab,A1,Gum,10,0,0", "Pool,A1,Gum,10,0,0",
+  ]
+  stock_rows: List<Text> = ["Cola,50,2027-09-01", "Gum,1,2027-09-01", "Soup,9,2027-01-05"]
+  expected = """
+    == Gym: 10 items for 2027-01-06, tote 10 of 10 ==
+    Slot  Product  Count  Expires
+    A1    Cola        10  2027-09-01
+    Not full after loading:
+      A2  Gum   0 of 10  no sample: no room in the tote
+      A3  Gumm  0 of 10  no sample: not in the stock file
+      A4  Soup  0 of 10  no sample: out of stock
+      A5  Gum   4 of 10  no sales
+
+    == Lab: 1 item for 2027-01-06, tote 1 of 10 ==
+    Slot  Product  Count  Expires
+    A1    Gum          1  2027-09-01
+    Not full after loading:
+      A1  Gum  1 of 10  no sales
+
+    == Pool: 0 items for 2027-01-06, tote 0 of 10 ==
+    Not full after loading:
+      A1  Gum  0 of 10  no sample: out of stock
 
     """
   with_tool(() => {

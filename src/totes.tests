@@ -184,7 +184,7 @@ test "no tote is overfilled, and its room goes to what would run out first" (see
 // Looks at every item of this slot's product, wherever it ended up.
 fn Route.reason(self, loaded: Loaded, at: Int) -> Text {
   slot = @slots[at]
-  if @halves(at) == 0 { return "no sales" }
+  if @halves(at) == 0 { return @idle_reason(loaded, at) }
   if not @lots.any(lot => lot.product == slot.product) { return "not in the stock file" }
 
   is_passed_over = @places().any(other => {
@@ -198,6 +198,22 @@ fn Route.reason(self, loaded: Loaded, at: Int) -> Text {
   if is_passed_over or @oldest_for(loaded, at) is not none { return "no room in the tote" }
   if @dates_left(loaded, at).any(days => days >= 0) { return "what's left would expire first" }
   "out of stock"
+}
+
+fn Route.idle_reason(self, loaded: Loaded, at: Int) -> Text {
+  if not @with_samples or @held(loaded, at) > 0 { return "no sales" }
+  if not @lots.any(lot => lot.product == @slots[at].product) {
+    return "no sample: not in the stock file"
+  }
+
+  // Putting the later samples back gives the warehouse as it was at this slot's turn.
+  var earlier = copy loaded
+  for later in at..@slots.size {
+    if @halves(later) == 0 { earlier[later].clear() }
+  }
+
+  if @dates_left(earlier, at).any(days => days >= 0) { return "no sample: no room in the tote" }
+  "no sample: out of stock"
 }
 
 test "the lists show the room used, and blame the tote for just what it kept out" (seed: u64) {

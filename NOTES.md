@@ -1,9 +1,7 @@
 # Notes
 
 ## Open questions about the spec
-- **Does a sample come before a slot that sells, when stock or a tote's room is short?** No, since
-  that would break rules 5 and 10. What's "available" for samples is the stock and the room that are
-  left once the slots that sell are served. So a machine whose tote is always full gets no samples.
+None.
 
 ## Rules that must always hold
 1. No packed item is expected to expire before it reaches the front of its slot, counting what's

@@ -77,16 +77,23 @@ A slot with no sales gets nothing, so one that's given a new product would stay 
     A1    Cola         22  2027-09-01
     A3    Sandwich      1  2027-01-12
     Not full after loading:
-      A2  Cola      0 of 24  no sales
+      A2  Cola      0 of 24  no sample: out of stock
       A3  Sandwich   1 of 8  no sales
       B1  Gum       4 of 10  no sales
 
 Samples come from the stock and the tote's room that are left once the slots that sell are served.
-Above, A3 gets one, but A2 goes without because A1 needs all of the cola, and B1 isn't empty.
+Above, A3 gets one, but A2 goes without because A1 needs all of the cola, and B1 isn't empty. A
+machine whose tote is always full gets no samples.
 
 A sample has the latest date that's left, which may be the delivery day but no earlier. They're given
 in the order of the lists, so if the items run out, the later slots go without. When one doesn't fit
 its tote, a later and smaller one may still use the room.
+
+A slot that goes without is given the first of these reasons that applies:
+- `no sample: not in the stock file`, if no stock row has its product, so check its spelling;
+- `no sample: no room in the tote`, if an item in date was left at its turn, even one that a later
+  sample took;
+- `no sample: out of stock`.
 
 ## The files
 All are CSV in UTF-8, with the columns named in the first row, in any order. Other columns are

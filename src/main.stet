@@ -86,7 +86,7 @@ fn run(options: Options) -> Text {
       and planned_lots == spelling.respell_lots(lots, all_slots)
       and (options.date is none or options.date == delivery)
       and with_samples == options.samples
-      and result == lists.packing_lists(plan)
+      and result == lists.packing_lists(plan, options.samples)
   }
 
   // The tote has the room that was asked for. An item takes its product's listed size, or else 1.
@@ -113,7 +113,7 @@ fn run(options: Options) -> Text {
     tote,
     options.samples,
   )
-  lists.packing_lists(plan)
+  lists.packing_lists(plan, options.samples)
 }
 
 fn main() -> u8 {

@@ -5,22 +5,30 @@ import ./plans { Plan }
 import ./spares
 
 // Why a slot isn't full after its refill.
-pub table Shortage | reason: Str {
-  no_sales         | "no sales"
-  unlisted         | "not in the stock file"
-  out_of_stock     | "out of stock"
-  too_old          | "what's left would expire first"
-  no_room          | "no room in the tote"
+pub table Shortage    | reason: Str {
+  no_sales            | "no sales"
+  unlisted            | "not in the stock file"
+  out_of_stock        | "out of stock"
+  too_old             | "what's left would expire first"
+  no_room             | "no room in the tote"
+  sample_unlisted     | "no sample: not in the stock file"
+  sample_no_room      | "no sample: no room in the tote"
+  sample_out_of_stock | "no sample: out of stock"
 }
 
 // `at` is an index into `Plan.refills`.
 pub data ShortSlot { at: Size, shortage: Shortage }
 
 // What became of the stock. The maps are by product, and the list is by slot.
-data Outcome { shortages: Map<Text, Shortage>, newest: Map<Text, Date>, passed_over: List<Bool> }
+data Outcome {
+  shortages: Map<Text, Shortage>,
+  newest: Map<Text, Date>,
+  last_samples: Map<Text, Size>,
+  passed_over: List<Bool>,
+}
 
 // Returns the slots that aren't full after loading, in the plan's order.
-pub fn short_slots(plan: Plan) -> List<ShortSlot> {
+pub fn short_slots(plan: Plan, with_samples: Bool) -> List<ShortSlot> {
   // A slot that sells blames its tote just if there was an item to spare for it.
   claim every short in result {
     (short.shortage == :no_room)
@@ -30,23 +38,31 @@ pub fn short_slots(plan: Plan) -> List<ShortSlot> {
   outcome = Outcome {
     shortages: shortages_by_product(plan),
     newest: newest_by_product(plan),
+    last_samples: last_sample_by_product(plan),
     passed_over: spares.passed_over(plan),
   }
 
   var found = List<ShortSlot>()
   for at, refill in plan.refills {
-    if refill.has_room() {
-      found.push(ShortSlot { at, shortage: shortage(plan, at, outcome) })
+    if not refill.has_room() { continue }
+
+    shortage = if refill.slot.sells() {
+      seller_shortage(plan, at, outcome)
+    } else if with_samples and refill.filled == 0 {
+      sample_shortage(plan, at, outcome)
+    } else {
+      :no_sales
     }
+
+    found.push(ShortSlot { at, shortage })
   }
 
   found
 }
 
-fn shortage(plan: Plan, at: Size, outcome: Outcome) -> Shortage {
+fn seller_shortage(plan: Plan, at: Size, outcome: Outcome) -> Shortage {
   refill = plan.refills[at]
   slot = refill.slot
-  if not slot.sells() { return :no_sales }
 
   // The sharing only passes this slot over, or leaves behind an item that it could use, if that
   // item doesn't fit the tote.
@@ -57,6 +73,29 @@ fn shortage(plan: Plan, at: Size, outcome: Outcome) -> Shortage {
   }
 
   outcome.shortages.get(slot.product) else :unlisted
+}
+
+fn sample_shortage(plan: Plan, at: Size, outcome: Outcome) -> Shortage {
+  product = plan.refills[at].slot.product
+  in_warehouse = outcome.shortages.get(product) else return :sample_unlisted
+
+  // An item in date was there at this slot's turn if it still is, or if a later sample took it.
+  was_taken_later = outcome.last_samples.get(product) is some(last) and last > at
+  if in_warehouse != :out_of_stock or was_taken_later {
+    :sample_no_room
+  } else {
+    :sample_out_of_stock
+  }
+}
+
+// Returns the index in `plan.refills` of each product's last sample.
+fn last_sample_by_product(plan: Plan) -> Map<Text, Size> {
+  var found = Map<Text, Size>()
+  for at, refill in plan.refills {
+    if not refill.slot.sells() and refill.batches.size > 0 { found[refill.slot.product] = at }
+  }
+
+  found
 }
 
 // Returns the latest date that's left of each product. If any item would stay fresh, that one

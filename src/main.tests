@@ -886,3 +886,12 @@ test "a slot that gets no sample is told why" with scenarios {
       == CommandResult { stdout: expected }
   })
 }
+
+test "a slots file with only its header is refused, but not such a stock file" with scenarios {
+  empty_rows: List<Text> = [each("", ",,,,,\n", "\r\n , \n\u{200b}\n")]
+  with_tool(() => {
+    expect run_on(empty_rows, ["Cola,15,2027-09-01"]) == refused("slots: the file has no slots")
+    expect run_on(["Gym,A1,Cola,5,1,5"], empty_rows)
+      == CommandResult { stdout: "== Gym: 0 items for 2027-01-06 ==\n" }
+  })
+}

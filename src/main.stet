@@ -89,6 +89,9 @@ fn run(options: Options) -> Text {
       and result == lists.packing_lists(plan, options.samples)
   }
 
+  // A run that succeeds has a machine to print a list for.
+  claim if succeeds { last sharing.share returned plan and plan.refills.size > 0 }
+
   // The tote has the room that was asked for. An item takes its product's listed size, or else 1.
   claim before sharing.share(planned_slots, _, _, planned_tote, _) {
     planned_tote?.room == options.tote

@@ -99,7 +99,8 @@ A slot that goes without is given the first of these reasons that applies:
 All are CSV in UTF-8, with the columns named in the first row, in any order. Other columns are
 ignored. Counts are whole numbers from 0 to a billion. An export with semicolons, with only CR
 between lines, or in another encoding is refused: save the file again as comma-separated UTF-8, with
-LF or CRLF line ends.
+LF or CRLF line ends. A slots file with no slots is refused, but a stock file may have only its
+header.
 
 Two stray quotes, such as ditto marks in a notes column, would make one cell of the rows between
 them. So a cell is refused if it runs over several lines and has enough commas to hide a row: at

@@ -107,6 +107,10 @@ fn run(options: Options) -> Text {
   }
 
   all_slots = read_file(options.slots, inputs.read_slots)
+  if all_slots.is_empty() {
+    fail BadInput { message: "{options.slots.path()}: the file has no slots" }
+  }
+
   lots = read_file(options.stock, inputs.read_stock)
   tote = read_tote(options, all_slots)
   plan = sharing.share(

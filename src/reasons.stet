@@ -29,11 +29,12 @@ data Outcome {
 
 // Returns the slots that aren't full after loading, in the plan's order.
 pub fn short_slots(plan: Plan, with_samples: Bool) -> List<ShortSlot> {
-  // A slot that sells blames its tote just if there was an item to spare for it.
-  claim every short in result {
-    (short.shortage == :no_room)
-      == (fairness.wants_more(plan, short.at) or fairness.is_passed_over(plan, short.at))
+  // Each slot that isn't full is given a reason, and it's the true one.
+  claim every at, refill in plan.refills {
+    refill.has_room() == any short in result { short.at == at }
   }
+
+  claim every short in result { is_true(plan, with_samples, short.at, short.shortage) }
 
   outcome = Outcome {
     shortages: shortages_by_product(plan),
@@ -44,20 +45,74 @@ pub fn short_slots(plan: Plan, with_samples: Bool) -> List<ShortSlot> {
 
   var found = List<ShortSlot>()
   for at, refill in plan.refills {
+    invariant every short in found {
+      short.at < at
+        and plan.refills[short.at].has_room()
+        and is_true(plan, with_samples, short.at, short.shortage)
+    }
+
+    invariant every done in 0..at {
+      if plan.refills[done].has_room() {
+        any short in found { short.at == done }
+      }
+    }
+
     if not refill.has_room() { continue }
 
     shortage = if refill.slot.sells() {
       seller_shortage(plan, at, outcome)
     } else if with_samples and refill.filled == 0 {
+      proof later_sample_was_there(plan, at)
       sample_shortage(plan, at, outcome)
     } else {
       :no_sales
     }
 
+    prove is_true(plan, with_samples, at, shortage)
     found.push(ShortSlot { at, shortage })
   }
 
   found
+}
+
+// What each reason means. No two are true of the same slot.
+spec fn is_true(plan: Plan, with_samples: Bool, at: Int, shortage: Shortage) -> Bool {
+  refill = plan.refills.get(at) else return false
+  product = refill.slot.product
+  sells = refill.slot.daily_sales.units > 0
+  stock = stock_shortage(plan, product, plan.lots.size)
+  is_kept_out =
+    fairness.wants_more(plan, at) or plan.tote is not none and fairness.is_passed_over(plan, at)
+  lacks_sample = with_samples and fairness.is_new(refill.slot) and refill.batches.size == 0
+  had_one = had_item(plan, at, product)
+
+  match shortage {
+    :no_sales => not sells and not lacks_sample
+    :unlisted => sells and not is_kept_out and stock is none
+    :out_of_stock | :too_old => sells and not is_kept_out and stock == shortage
+    :no_room => is_kept_out
+    :sample_unlisted => lacks_sample and stock is none
+    :sample_no_room => lacks_sample and had_one
+    :sample_out_of_stock => lacks_sample and stock is not none and not had_one
+  }
+}
+
+// Says whether an item in date was in the warehouse at the slot's turn for a sample.
+spec fn had_item(plan: Plan, at: Int, product: Str) -> Bool {
+  any lot in 0..plan.lots.size {
+    plan.lots[lot].product == product
+      and fairness.days_left(plan, lot) >= 0
+      and fairness.was_available(plan, at, lot)
+  }
+}
+
+proof fn later_sample_was_there(plan: Plan, at: Int) {
+  claim every later, refill in plan.refills {
+    if later > at and fairness.has_sample(refill) { had_item(plan, at, refill.slot.product) }
+  } by {
+    lot = refill.batches[0].lot
+    prove fairness.days_left(plan, lot) >= 0 and fairness.was_available(plan, at, lot)
+  }
 }
 
 fn seller_shortage(plan: Plan, at: Size, outcome: Outcome) -> Shortage {
@@ -90,6 +145,16 @@ fn sample_shortage(plan: Plan, at: Size, outcome: Outcome) -> Shortage {
 
 // Returns the index in `plan.refills` of each product's last sample.
 fn last_sample_by_product(plan: Plan) -> Map<Text, Size> {
+  claim every at, refill in plan.refills {
+    if fairness.has_sample(refill) { result.get(refill.slot.product) is some(last) and at <= last }
+  }
+
+  claim every product, at in result {
+    plan.refills.get(at) is some(refill)
+      and fairness.has_sample(refill)
+      and refill.slot.product == product
+  }
+
   var found = Map<Text, Size>()
   for at, refill in plan.refills {
     if not refill.slot.sells() and refill.batches.size > 0 { found[refill.slot.product] = at }

@@ -1,7 +1,11 @@
 // Finds the slots that were passed over, for a sample or for a machine that had more to spare.
+part proofs/spares
+
 import time { Date }
-import ./plans { Plan, Refill }
+import ./fairness
+import ./plans { Batch, Plan, Refill }
 import ./sharing { Items, Sales }
+import ./slots { Slot }
 
 // A machine's days of supply of one product, as a fraction.
 data Supply { items: Items, daily_millionths: Sales }
@@ -15,14 +19,23 @@ data Spare { expires: Date, holder: Holder }
 // One product's packed items, newest first. `best[at]` is the index of the one that's easiest to
 // spare in `items[..=at]`, so that a slot needn't look at them all.
 type Spares { items: List<Spare>, best: List<Size> }
+  claim @items.sorted((a, b) => b.expires < a.expires)
+  claim @best.size == @items.size and every at, leader in @best { is_leader(@items, at, leader) }
 
 // Says for each of `plan.refills` whether it was passed over.
 pub fn passed_over(plan: Plan) -> List<Bool> {
+  claim result.size == plan.refills.size
+  claim every at, is_passed in result {
+    is_passed == (plan.tote is not none and fairness.is_passed_over(plan, at))
+  }
+
   // This is only for speed: the sharing passes no slot over unless its tote is full.
   if plan.tote is none { return List.filled(plan.refills.size, false) }
 
   holders = holders_of(plan.refills)
-  all_spares = spares_by_product(plan, best_by_lot(plan.refills, holders))
+  best = best_by_lot(plan.refills, holders)
+  all_spares = spares_by_product(plan, best)
+  proof spares_are_enough(plan, holders, best, all_spares)
   List.filled_by(plan.refills.size, at => {
     refill = plan.refills[at]
     refill.has_room()
@@ -47,8 +60,16 @@ fn Holder.spares_more(self, rival: Holder) -> Bool {
 
 // Returns the holder of each refill's items.
 fn holders_of(refills: [Refill]) -> List<Holder> {
+  claim are_holders(refills, result)
+
   var supplies = Map<(Text, Text), Supply>()
-  for refill in refills {
+  for at, refill in refills {
+    invariant every seller: Slot {
+      if seller.sells() {
+        is_supply(refills[..at], seller, supplies.get((seller.machine, seller.product)))
+      }
+    }
+
     slot = refill.slot
     if not slot.sells() { continue }
 
@@ -69,9 +90,19 @@ fn holders_of(refills: [Refill]) -> List<Holder> {
 
 // Returns, for each lot that was packed, the holder that could most easily spare an item of it.
 fn best_by_lot(refills: [Refill], holders: [Holder]) -> Map<Size, Holder> {
+  proved require holders.size == refills.size
+  claim are_best(refills, holders, result)
+
   var found = Map<Size, Holder>()
   for at, refill in refills {
-    for batch in refill.batches {
+    invariant are_real(refills, holders, found)
+    invariant every done in 0..at { covers(found, refills[done].batches, holders[done]) }
+
+    for index, batch in refill.batches {
+      invariant are_real(refills, holders, found)
+        and covers(found, refill.batches[..index], holders[at])
+      invariant every done in 0..at { covers(found, refills[done].batches, holders[done]) }
+
       edit best = found.get_or_insert(batch.lot, holders[at])
       if holders[at].spares_more(best) { best = holders[at] }
     }
@@ -80,19 +111,41 @@ fn best_by_lot(refills: [Refill], holders: [Holder]) -> Map<Size, Holder> {
   found
 }
 
-fn spares_by_product(plan: Plan, holders: Map<Size, Holder>) -> Map<Text, Spares> {
+fn spares_by_product(plan: Plan, best: Map<Size, Holder>) -> Map<Text, Spares> {
+  proved require every at, _ in best { at < plan.lots.size }
+  claim are_spares(plan, best, result)
+
   var groups = Map<Text, List<Spare>>()
-  for at, holder in holders {
-    lot = plan.lots[at]
+  for at, lot in plan.lots {
+    invariant every product, items in groups { come_from(plan, best, product, items) }
+    invariant every done, holder in best {
+      if done < at {
+        groups.get(plan.lots[done].product) is some(items)
+          and items.has(Spare { expires: plan.lots[done].expires, holder })
+      }
+    }
+
+    holder = best.get(at) else continue
     groups.get_or_insert(lot.product, []).push(Spare { expires: lot.expires, holder })
   }
 
   var found = Map<Text, Spares>()
-  for product, items in groups { found[product] = Spares.new(items) }
+  for product, items in groups {
+    invariant every done, spares in found { come_from(plan, best, done, spares.items) }
+    invariant every done, group in groups {
+      _rest.has(done)
+        or found.get(done) is some(spares) and every item in group { spares.items.has(item) }
+    }
+
+    found[product] = Spares.new(items)
+  }
+
   found
 }
 
 fn Spares.new(take items: List<Spare>) -> Spares {
+  claim is_permutation(result.items, old items)
+
   items.sort_with((a, b) => b.expires < a.expires)
   var best = List<Size>(), leader = 0
   for at, item in items {
@@ -105,6 +158,8 @@ fn Spares.new(take items: List<Spare>) -> Spares {
 
 // Says whether an item that would stay fresh in this slot could be spared for its machine.
 fn Spares.has_one_for(self, refill: Refill, delivery: Date, supply: Supply) -> Bool {
+  claim result == any item in @items { is_spare_for(item, refill, delivery, supply) }
+
   fresh =
     @items.partition_point(item => refill.slot.stays_fresh(refill.filled, delivery, item.expires))
   fresh > 0 and @items[@best[fresh - 1]].holder.can_spare(supply)

@@ -107,12 +107,23 @@ pub spec fn packs_the_most(plan: Plan) -> Bool {
   }
 }
 
-// The next two are about samples.
+// The next three are about samples.
 
 // A slot with no sales never gets more than one item, and gets none unless it was empty.
 pub spec fn limits_samples(plan: Plan) -> Bool {
   every refill in plan.refills {
     if has_sample(refill) { refill.slot.contents == 0 and refill.filled == 1 }
+  }
+}
+
+// No slot that sells could take an item that went as a sample.
+pub spec fn samples_are_spare(plan: Plan) -> Bool {
+  every giver in plan.refills {
+    every batch in giver.batches {
+      every at in 0..plan.refills.size {
+        not (has_sample(giver) and could_take(plan, at, batch.lot))
+      }
+    }
   }
 }
 

@@ -1,8 +1,11 @@
 // Says why each slot is left short. This only reads the plan, so it changes nothing that's packed.
 import time { Date }
 import ./fairness
-import ./plans { Plan }
+import ./plans { Lot, Plan }
+import ./sharing
+import ./slots { Slot }
 import ./spares
+import ./totes { Tote }
 
 // Why a slot isn't full after its refill.
 pub table Shortage    | reason: Str {
@@ -73,6 +76,24 @@ pub fn short_slots(plan: Plan, with_samples: Bool) -> List<ShortSlot> {
   }
 
   found
+}
+
+// The tote is only blamed when it has no room for one more of that product.
+pub proof fn blames_only_full_totes(
+  all_slots: [Slot],
+  lots: [Lot],
+  delivery: Date,
+  tote: Tote?,
+  with_samples: Bool,
+) {
+  claim if sharing.share(all_slots, lots, delivery, tote, with_samples) returns plan
+      and short_slots(plan, with_samples) returns found {
+    every short in found {
+      if short.shortage is :no_room | :sample_no_room {
+        not fairness.fits(plan, plan.refills[short.at].slot)
+      }
+    }
+  }
 }
 
 // What each reason means. No two are true of the same slot.

@@ -77,7 +77,7 @@ pub fn share(
   claim fairness.gives_room_to_the_neediest(result)
 
   // A slot with no sales gets only a sample, and only if those were asked for.
-  claim fairness.limits_samples(result)
+  claim fairness.limits_samples(result) and fairness.samples_are_spare(result)
   claim if with_samples {
     every at in 0..result.refills.size { fairness.has_due_sample(result, at) }
   } else {

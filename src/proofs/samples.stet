@@ -8,6 +8,7 @@ pub spec fn is_shared_out(plan: Plan) -> Bool {
     and is_even_within_machines(plan)
     and is_fair(plan)
     and gives_room_to_the_neediest(plan)
+    and samples_are_spare(plan)
 }
 
 // A sample changes no machine's days of supply, and no slot that sells could have taken it.
@@ -29,6 +30,24 @@ pub proof fn stays_shared_out(before: Plan, after: Plan, at: Int, lot: Int) {
   }
 
   sample_takes_spare_room(before, after, at, lot)
+  sample_takes_spare_item(before, after, at, lot)
+}
+
+proof fn sample_takes_spare_item(before: Plan, after: Plan, at: Int, lot: Int) {
+  require plans.adds_one(before, after, at, lot) and 0 <= lot < before.lots.size
+  require before.left[lot] > 0 and leaves_nothing_usable(before) and samples_are_spare(before)
+  claim samples_are_spare(after)
+
+  prove every giver, from in after.refills {
+    every index, batch in from.batches {
+      every taker in 0..after.refills.size {
+        if could_take(after, taker, batch.lot) { not has_sample(from) }
+      }
+    }
+  } by {
+    prove could_take(before, taker, batch.lot)
+    prove index < before.refills[giver].batches.size
+  }
 }
 
 proof fn sample_takes_spare_room(before: Plan, after: Plan, at: Int, lot: Int) {

@@ -205,11 +205,15 @@ only by capitals is the job of `names.caseless`, which is only tested. Given tha
 Proved, that the lists are the plan (src/lists.stet and src/main.stet):
 - Each machine has one list. Its rows are the items planned for that machine, each once, slot by
   slot and from front to back, and its title has their total. With `--tote`, it has the room that
-  they take, and the tote's.
+  they take, and the tote's. There's at least one list.
 - The lists are for the slots and stock that were read, and follow `--date` and `--samples`. They're
   written once, as they were made.
 - The tote has the room that was given. With `--sizes`, each slot's product has the size that was
   read for it, and otherwise 1.
+
+Proved, about the reasons (src/reasons.stet):
+- Each slot that isn't full is given a reason, and it's the true one, by the rules above.
+- The tote is only blamed when it has no room for one more of that product.
 
 Only tested:
 - That it wouldn't be fairer to move an item in ahead of another slot's new items, or to exchange
@@ -224,8 +228,8 @@ Only tested:
 - Who wins a tie, the order of names such as A2 and A10, and which day is today.
 - Reading the files' cells, evening out their spaces, accents, apostrophes and hyphens, adding up
   the stock's rows, and refusing a mistake, such as stray quotes that would hide a row.
-- Laying the rows out as a table, and the lines under "Not full after loading". Which products have
-  good stock left, and their latest dates, is proved, but not the reason that each slot is given.
+- Laying the rows out as a table, and printing each reason in its words, on its slot's line under
+  "Not full after loading".
 
 test/large.sh checks the printed lists for 5,000 machines of 60 slots against rules 1 to 6 in
 NOTES.md, and that mixed capitals give the same lists. Planning those takes about 2 seconds. The

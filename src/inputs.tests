@@ -55,19 +55,33 @@ table OtherColumn | heading: Str {
   of_slots        | "capacity"
 }
 
+// The one exception is a cell that could hide a row, which is refused.
 test "no other columns change what's read" (others: List<(OtherColumn, u8, Text)>) {
   var header: List<Text> = ["product", "quantity", "expires"]
   var row: List<Text> = ["Cola", "12", "2027-01-09"]
+  ending = each("", ",,,,", ",,,,\n")
   for (column, position, cell) in others {
     at = Int(position) % (header.size + 1)
     header.insert(at, column.heading)
-    row.insert(at, cell)
+    row.insert(at, cell + ending)
   }
 
   var file = csv.Writer.for_programs(',')
   file.write_row(header)
   file.write_row(row)
-  expect read_stock(file.take_text()) == [cola_lot(12, 3)]
+  text = file.take_text()
+  broken_cells = row.filter(cell => cell.find_in(ascii_set("\r\n")) is not none)
+  if broken_cells.any(cell => cell.split(',').count() >= row.size) {
+    expect mistake_in(:stock, text) == "2: {stray_quote}"
+  } else {
+    expect read_stock(text) == [cola_lot(12, 3)]
+  }
+}
+
+test "a real note is refused if it has the shape of a hidden row" {
+  header = "capacity,product,quantity,expires\n"
+  expect mistake_in(:stock, header + "\",,,\n\",Cola,12,2027-01-09") == "2: {stray_quote}"
+  expect read_stock(header + "\",,\n\",Cola,12,2027-01-09") == [cola_lot(12, 3)]
 }
 
 // Each row of a file is a name of its own, and then `rest`.

@@ -132,6 +132,8 @@ proof fn later_sample_was_there(plan: Plan, at: Int) {
     if later > at and fairness.has_sample(refill) { had_item(plan, at, refill.slot.product) }
   } by {
     lot = refill.batches[0].lot
+
+    // The later sample is such an item: it's in date, and hadn't been taken yet.
     prove fairness.days_left(plan, lot) >= 0 and fairness.was_available(plan, at, lot)
   }
 }

@@ -145,7 +145,6 @@ proof fn no_spare_is_missed(
         }
       }
     } by {
-      holder_can_spare(plan, holders, giver, at, supply)
       rival_can_spare(holders[giver], best[batch.lot], supply)
       item = Spare { expires: plan.lots[batch.lot].expires, holder: best[batch.lot] }
       prove is_spare_for(item, taker, plan.delivery, supply)

@@ -96,6 +96,18 @@ pub proof fn blames_only_full_totes(
   }
 }
 
+// With no tote, no slot is passed over, so `is_true` misses no reason by not looking for one.
+pub proof fn only_totes_pass_over(
+  all_slots: [Slot],
+  lots: [Lot],
+  delivery: Date,
+  with_samples: Bool,
+) {
+  claim if sharing.share(all_slots, lots, delivery, none, with_samples) returns plan {
+    every at in 0..plan.refills.size { not fairness.is_passed_over(plan, at) }
+  }
+}
+
 // What each reason means. No two are true of the same slot.
 spec fn is_true(plan: Plan, with_samples: Bool, at: Int, shortage: Shortage) -> Bool {
   refill = plan.refills.get(at) else return false

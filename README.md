@@ -66,6 +66,10 @@ A short slot that sells is told "no room in the tote" if an item that would stay
 - went to another machine that, even without it, ends up with more days of supply than this one; or
 - went as a sample.
 
+Otherwise, with a tote or without, it's told "not in the stock file" if no stock row has its
+product, "what's left would expire first" if the warehouse ends up with some that's in date, and
+else "out of stock".
+
 ## Samples for new slots
 A slot with no sales gets nothing, so one that's given a new product would stay empty. With
 `--samples`, each empty slot that has no sales, and a capacity of at least 1, gets one item:
@@ -228,7 +232,8 @@ Only tested:
 - Who wins a tie, the order of names such as A2 and A10, and which day is today.
 - Reading the files' cells, evening out their spaces, accents, apostrophes and hyphens, adding up
   the stock's rows, and refusing a mistake, such as stray quotes that would hide a row.
-- Laying the rows out as a table, and printing each reason in its words, on its slot's line under
+- Laying the rows out as a table.
+- Passing `--samples` on to the reasons, and printing each in its words, on its slot's line under
   "Not full after loading".
 
 test/large.sh checks the printed lists for 5,000 machines of 60 slots against rules 1 to 6 in

@@ -25,6 +25,8 @@ Build it with `stet build`, which writes tmp/main. Then give it the slots and th
       A2  Sandwich   4 of 8  what's left would expire first
       B1  Gum       4 of 10  no sales
 
+Every machine has a list, even if it gets nothing, and the stock file is never changed.
+
 Load each machine from the top of its list down: within a slot, an earlier line goes in first, and
 ends up nearer the front. Above, both machines get five days of cola, and the library gets none of
 the older sandwiches, which would expire behind the two that it has.
@@ -67,8 +69,8 @@ A short slot that sells is told "no room in the tote" if an item that would stay
 - went as a sample.
 
 Otherwise, with a tote or without, it's told "not in the stock file" if no stock row has its
-product, "what's left would expire first" if the warehouse ends up with some that's in date, and
-else "out of stock".
+product, "what's left would expire first" if the warehouse has some in date after any samples are
+taken, and else "out of stock".
 
 ## Samples for new slots
 A slot with no sales gets nothing, so one that's given a new product would stay empty. With
@@ -153,7 +155,8 @@ that are packed.
 - **Freshness.** An item's wait is the number of items ahead of it, old and new, divided by the
   slot's daily sales. It's packed only if that's no more than the days from the delivery to its date.
   It need only reach the front in date, and may expire there while it waits for a buyer. What's
-  already in a slot has no dates, and is taken to sell.
+  already in a slot has no dates, and is taken to sell. An item that expires on the delivery day can
+  only go at the front of an empty slot, and stock that has already expired counts as out of stock.
 - **Sharing.** A machine's days of supply are its items of a product divided by its daily sales of
   that product, so its slots of one product count together. Each item goes to the machine with the
   fewest that can still take one, and there to the slot that would run out first. It's the oldest
@@ -236,9 +239,9 @@ Only tested:
 - Passing `--samples` on to the reasons, and printing each in its words, on its slot's line under
   "Not full after loading".
 
-test/large.sh checks the printed lists for 5,000 machines of 60 slots against rules 1 to 6 in
-NOTES.md, and that mixed capitals give the same lists. Planning those takes about 2 seconds. The
-time grows with the number of items packed, and test/dates.sh checks that thousands of dates in the
-stock file add little to it. test/large_totes.sh checks the same route with totes, against rules 9
-to 11 too, and planning it takes 3 to 5 seconds. test/large_samples.sh makes a fifth of its slots
-new, and checks each sample, with totes and without.
+test/large.sh checks the printed lists for 5,000 machines of 60 slots against rules 1 to 5 in
+NOTES.md, and that shuffled rows and mixed capitals give the same lists. Planning those takes about
+2 seconds. The time grows with the number of items packed, and test/dates.sh checks that thousands
+of dates in the stock file add little to it. test/large_totes.sh checks the same route with totes,
+against rules 7 to 9 too, and planning it takes 3 to 5 seconds. test/large_samples.sh makes a fifth
+of its slots new, and checks each sample, with totes and without.

@@ -224,12 +224,12 @@ Proved, about the reasons (src/reasons.stet):
 
 Only tested:
 - That it wouldn't be fairer to move an item in ahead of another slot's new items, or to exchange
-  several at once. src/model.tests compares the plan with every other way to pack thousands of
+  several at once. src/exhaustive_model.tests compares the plan with every other way to pack thousands of
   small routes.
 - That changing capitals changes neither whether the files are accepted nor the total packed of each
   product, unless it reorders names under `--tote`. src/main.tests tries that on generated files,
   and also that the order of the rows changes nothing with `--sizes`.
-- That a tote which holds each of the lists changes only the titles. src/totes.tests tries that, and
+- That a tote which holds each of the lists changes only the titles. src/stepwise_model.tests tries that, and
   compares the plan with one that's made by following the rules for totes and samples slowly.
 - That when several samples want the last room in a tote, the earlier slots get it.
 - Who wins a tie, the order of names such as A2 and A10, and which day is today.

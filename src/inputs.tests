@@ -1,5 +1,5 @@
 import unicode
-import ./samples { cola_lot, cola_slot, day }
+import ./helpers { cola_lot, cola_slot, day }
 
 const slots_header = "machine,slot,product,capacity,daily_sales,contents\n"
 const stock_header = "product,quantity,expires\n"

@@ -1,5 +1,5 @@
 import ./plans { Lot }
-import ./samples { cola_lot, cola_slot, day }
+import ./helpers { cola_lot, cola_slot, day }
 import ./sharing
 import ./totes { Tote }
 

@@ -1,4 +1,4 @@
-import ./samples { cola_lot, cola_slot, day }
+import ./helpers { cola_lot, cola_slot, day }
 
 test "items of one lot that follow each other make one batch" {
   var plan = Plan.new([cola_slot("Gym", 9, 1, contents: 2)], [cola_lot(2, 5), cola_lot(4)], day(0))

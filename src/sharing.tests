@@ -1,4 +1,4 @@
-import ./samples { cola_lot, cola_slot, day }
+import ./helpers { cola_lot, cola_slot, day }
 
 // Returns, for each slot in order of name, the days left on each new item from front to back.
 fn days_loaded(plan: Plan) -> List<List<Int>> {

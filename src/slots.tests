@@ -1,4 +1,4 @@
-import ./samples { cola_slot, day }
+import ./helpers { cola_slot, day }
 
 test "an item may reach the front on the day that it expires, and no later" {
   slot = cola_slot("Gym", 20, 2.5)

@@ -1,4 +1,4 @@
-import ./samples { cola_slot }
+import ./helpers { cola_slot }
 
 fn machines_as_printed(typed: [Text]) -> Text {
   respell_slots(typed.map(name => cola_slot(name, 9, 1))).map(slot => slot.machine).join(" ")

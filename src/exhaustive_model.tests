@@ -1,9 +1,11 @@
-// Checks the planner against every possible way to pack a small route. This is written from the
-// spec, in whole numbers of its own, and shares no logic with the planner.
+// Checks that the plan is full and fair, against every possible way to pack a small route.
+//
+// This is written from the spec, in whole numbers of its own. It shares no logic with the planner
+// or with stepwise_model.tests, so that one slip can't change two of them.
 import random
 import time
 import ./plans { Lot, Plan, Refill }
-import ./samples { day }
+import ./helpers { day }
 import ./sharing
 import ./slots { Count, DailySales, Millionths, Slot }
 import ./totes { Room, Tote }

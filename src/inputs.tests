@@ -1,18 +1,7 @@
 import unicode
-import ./helpers { cola_lot, cola_slot, day }
-
-const slots_header = "machine,slot,product,capacity,daily_sales,contents\n"
-const stock_header = "product,quantity,expires\n"
-const stray_quote = "a cell runs over several lines and may hide a row, so look for a stray quote"
-
-fn slots_mistake(rows: Str) -> Text {
-  _ = read_slots(slots_header + rows) catch e { return "{e.line}: {e.message}" }
-  "no mistake"
-}
-
-fn stock_mistake(rows: Str) -> Text {
-  _ = read_stock(stock_header + rows) catch e { return "{e.line}: {e.message}" }
-  "no mistake"
+import ./helpers {
+  FileKind, cola_lot, cola_slot, day, mistake_in, sizes_header, slots_header, stock_header,
+  stray_quote,
 }
 
 test "each column goes to its own field" {
@@ -30,7 +19,7 @@ test "a spreadsheet's export is read" {
 test "an empty row is skipped, however many cells it has and wherever it is" {
   empty = each("\n", "  \n", ",\n", ",,\n", " , ,,,,,,\n")
   expect read_stock("{empty}{stock_header}{empty}Cola,12,2027-01-09\n{empty}") == [cola_lot(12, 3)]
-  expect stock_mistake("{empty}Cola,12")
+  expect mistake_in(:stock, stock_header + "{empty}Cola,12")
     == "3: a row has a different number of cells than the header"
 }
 
@@ -84,31 +73,11 @@ test "a real note is refused if it has the shape of a hidden row" {
   expect read_stock(header + "\",,\n\",Cola,12,2027-01-09") == [cola_lot(12, 3)]
 }
 
-// Each row of a file is a name of its own, and then `rest`.
-table FileKind | header: Str                | rest: Str {
-  slots        | "machine,slot,product,capacity,daily_sales,contents" | "A1,Cola,10,1,0"
-  stock        | "product,quantity,expires" | "12,2027-01-09"
-  sizes        | "product,size"             | "3"
-}
-
-fn FileKind.rows_read(self, text: Str) -> Int {
-  match self {
-    :slots => read_slots(text).size
-    :stock => read_stock(text).size
-    :sizes => read_sizes(text).size
-  }
-}
-
-fn mistake_in(kind: FileKind, text: Str) -> Text {
-  _ = kind.rows_read(text) catch e { return "{e.line}: {e.message}" }
-  "no mistake"
-}
-
 // Returns the lines of a file that's typed by hand, with nothing escaped. `notes` is a whole
 // column, from its heading down.
 fn FileKind.with_notes(self, column: Int, notes: [Str]) -> List<Text> {
   List.filled_by(notes.size, line => {
-    typed: Text = if line == 0 { @header } else { "N{line},{@rest}" }
+    typed: Text = if line == 0 { @header.trim_end() } else { "N{line},{@rest}" }
     var cells = typed.split(',').list()
     cells.insert(column, notes[line])
     cells.join(",")
@@ -162,14 +131,14 @@ test "rows of one product and date are added up" {
   rows = "Cola,2,2027-01-09\nCola,5,2027-01-10\nChips,1,2027-01-09\nCola,4,2027-01-09"
   expect read_stock(stock_header + rows)
     == [cola_lot(6, 3), cola_lot(5, 4), Lot { ..cola_lot(1, 3), product: "Chips" }]
-  expect stock_mistake("Cola,1000000000,2027-01-09\nCola,1,2027-01-09")
+  expect mistake_in(:stock, stock_header + "Cola,1000000000,2027-01-09\nCola,1,2027-01-09")
     == "3: the rows of Cola that expire 2027-01-09 add up to over a billion"
 }
 
 test "the limit of a billion covers a product's rows in any capitals" {
   expect read_stock(stock_header + "Cola,999999999,2027-01-09\ncola,1,2027-01-09")
     == [cola_lot(1_000_000_000, 3)]
-  expect stock_mistake("COLA,1000000000,2027-01-09\ncola,1,2027-01-09")
+  expect mistake_in(:stock, stock_header + "COLA,1000000000,2027-01-09\ncola,1,2027-01-09")
     == "3: the rows of cola that expire 2027-01-09 add up to over a billion"
 }
 
@@ -211,13 +180,13 @@ test "names that differ only by zeros are different slots" {
 
 test "names that differ only by capitals are the same slot" {
   (machine, slot) = each(("m2", "A1"), ("M2", "a1"), ("m2", "a1"))
-  expect slots_mistake("M2,A1,Cola,9,1,0\n{machine},{slot},Cola,9,1,0")
+  expect mistake_in(:slots, slots_header + "M2,A1,Cola,9,1,0\n{machine},{slot},Cola,9,1,0")
     == "3: slot {slot} of {machine} is already on line 2"
 }
 
 test "a slot is still listed twice if its names only look the same" {
   again = each("Cafe\u{301},A1", "Café,A1\u{200b}")
-  expect slots_mistake("Café,A1,Cola,9,1,0\n{again},Cola,9,1,0")
+  expect mistake_in(:slots, slots_header + "Café,A1,Cola,9,1,0\n{again},Cola,9,1,0")
     == "3: slot A1 of Café is already on line 2"
 }
 
@@ -231,12 +200,12 @@ test "a column is found if its name ends in a no-break space" {
 }
 
 test "a name that shows nothing is blank" {
-  expect slots_mistake("\u{200b},A1,Cola,9,1,0") == "2: machine is blank"
+  expect mistake_in(:slots, slots_header + "\u{200b},A1,Cola,9,1,0") == "2: machine is blank"
 }
 
 test "a line break or a change of direction is refused in a name that has accents too" {
   unsafe = each("\t", "\u{85}", "\u{2028}", "\u{200e}", "\u{202e}")
-  expect slots_mistake("Café{unsafe}2,A1,Cola,9,1,0")
+  expect mistake_in(:slots, slots_header + "Café{unsafe}2,A1,Cola,9,1,0")
     == "2: machine has a line break or another control character"
 }
 
@@ -319,7 +288,7 @@ test "every name in every file is read with plain apostrophes and hyphens" (mark
     == [Slot { ..cola_slot(plain, 9, 1, name: plain), product: plain }]
   expect read_stock(stock_header + "{typed},2,2027-01-09\n{plain},50,2027-01-09")
     == [Lot { ..cola_lot(52, 3), product: plain }]
-  expect read_sizes("product,size\n{typed},3") == Map.of_pairs([(caseless(plain), 3)])
+  expect read_sizes(sizes_header + "{typed},3") == Map.of_pairs([(caseless(plain), 3)])
 }
 
 test "other look-alikes are still two names" {
@@ -335,30 +304,34 @@ test "a row's hyphens can all be swapped, even those in its date" {
 
 test "a number that's malformed or out of range is refused" {
   sales = each("", ".", "-1", "-0.0000001", "1.0000000x", "1.0000000e3", "NaN", "1000001", "1.2.3")
-  expect slots_mistake("Gym,A1,Cola,10,{sales},3")
+  expect mistake_in(:slots, slots_header + "Gym,A1,Cola,10,{sales},3")
     == "2: daily_sales must be a number from 0 to 1000000, such as 2.5"
 }
 
 test "a count that's malformed or out of range is refused" {
   count = each("", "-1", "1.5", "ten", "1000000001", "99999999999999999999")
   rule = "must be a whole number from 0 to 1000000000"
-  expect slots_mistake("Gym,A1,Cola,{count},1,0") == "2: capacity {rule}"
-  expect slots_mistake("Gym,A1,Cola,10,1,{count}") == "2: contents {rule}"
-  expect stock_mistake("Cola,{count},2027-01-09") == "2: quantity {rule}"
+  expect mistake_in(:slots, slots_header + "Gym,A1,Cola,{count},1,0") == "2: capacity {rule}"
+  expect mistake_in(:slots, slots_header + "Gym,A1,Cola,10,1,{count}") == "2: contents {rule}"
+  expect mistake_in(:stock, stock_header + "Cola,{count},2027-01-09") == "2: quantity {rule}"
 }
 
 test "a date that's missing or unclear is refused" {
   date = each("", "2027-02-30", "1/9/2027", "27-01-09", "2027-01-091")
-  expect stock_mistake("Cola,1,{date}") == "2: expires must be a date such as 2027-03-31"
+  expect mistake_in(:stock, stock_header + "Cola,1,{date}")
+    == "2: expires must be a date such as 2027-03-31"
 }
 
 test "a slot that's overfull, unnamed or listed twice is refused" {
-  expect slots_mistake("Gym,A1,Cola,10,1,11") == "2: contents of 11 exceed capacity of 10"
-  expect slots_mistake("Gym, ,Cola,10,1,0") == "2: slot is blank"
-  expect slots_mistake("\"Gym\nB\",A1,Cola,10,1,0")
+  expect mistake_in(:slots, slots_header + "Gym,A1,Cola,10,1,11")
+    == "2: contents of 11 exceed capacity of 10"
+  expect mistake_in(:slots, slots_header + "Gym, ,Cola,10,1,0") == "2: slot is blank"
+  expect mistake_in(:slots, slots_header + "\"Gym\nB\",A1,Cola,10,1,0")
     == "2: machine has a line break or another control character"
-  expect slots_mistake("Gym,A1,Cola,9,1,0\nLab,A1,Cola,9,1,0\n\nGym,A1,Chips,9,1,0")
-    == "5: slot A1 of Gym is already on line 2"
+  expect mistake_in(
+    :slots,
+    slots_header + "Gym,A1,Cola,9,1,0\nLab,A1,Cola,9,1,0\n\nGym,A1,Chips,9,1,0",
+  ) == "5: slot A1 of Gym is already on line 2"
 }
 
 test "a file that's empty, of the other kind or not CSV is refused" {
@@ -367,8 +340,9 @@ test "a file that's empty, of the other kind or not CSV is refused" {
     message: "there's no column named machine",
   }
 
-  expect stock_mistake("Cola,1,2027-01-09\n\"Cola,1") == "3: a quote isn't closed"
-  expect stock_mistake("Cola,1,200,2027-01-09").starts_with("2: ")
+  expect mistake_in(:stock, stock_header + "Cola,1,2027-01-09\n\"Cola,1")
+    == "3: a quote isn't closed"
+  expect mistake_in(:stock, stock_header + "Cola,1,200,2027-01-09").starts_with("2: ")
 }
 
 test "a damaged file is read or refused, with no panic" (position: u16, new_char: Char?) {
@@ -383,26 +357,23 @@ test "a damaged file is read or refused, with no panic" (position: u16, new_char
   expect found.size <= 2
 }
 
-fn sizes_mistake(rows: Str) -> Text {
-  _ = read_sizes("product,size\n" + rows) catch e { return "{e.line}: {e.message}" }
-  "no mistake"
-}
-
 test "sizes are read like the other files" {
   text =
     "\u{feff}Note, Size ,Product\r\n,,\r\nx, 1 ,Diet\u{a0} Cola\r\ny,1000000000,E\u{301}CLAIR\r\n"
   expect read_sizes(text)
     == Map.of_pairs([(caseless("diet cola"), 1), (caseless("éclair"), 1_000_000_000)])
   expect read_sizes(stock_header) fails Mistake { line: 1, message: "there's no column named size" }
-  expect sizes_mistake(" ,3") == "2: product is blank"
+  expect mistake_in(:sizes, sizes_header + " ,3") == "2: product is blank"
 }
 
 test "a size that's malformed or out of range is refused" {
   size = each("", "0", "-1", "1.5", "ten", "1000000001", "99999999999999999999")
-  expect sizes_mistake("Cola,{size}") == "2: size must be a whole number from 1 to 1000000000"
+  expect mistake_in(:sizes, sizes_header + "Cola,{size}")
+    == "2: size must be a whole number from 1 to 1000000000"
 }
 
 test "a product's second size is refused, even if it's the same" {
   (again, shown) = each(("Café", "Café"), ("CAFÉ", "CAFÉ"), (" Cafe\u{301}", "Café"))
-  expect sizes_mistake("Café,3\nCafe,3\n\n{again},3") == "5: {shown} is already on line 2"
+  expect mistake_in(:sizes, sizes_header + "Café,3\nCafe,3\n\n{again},3")
+    == "5: {shown} is already on line 2"
 }

@@ -1,6 +1,7 @@
 // These tests run the real main on a simulated machine.
 import random
 import server/scenarios { CommandResult, run_command, start_command, write_file }
+import ./helpers { sizes_header, slots_header, stock_header, stray_quote }
 
 const example_slots: [u8] = embed "../example/slots.csv"
 const example_new_slots: [u8] = embed "../example/new_slots.csv"
@@ -18,8 +19,8 @@ fn refused(message: Str) -> CommandResult {
 
 // Runs the tool on two files that have these rows below their headers.
 fn run_on(slot_rows: [Text], stock_rows: [Text], options: Str = "") -> CommandResult {
-  write_file("slots", "machine,slot,product,capacity,daily_sales,contents\n" + slot_rows.join("\n"))
-  write_file("stock", "product,quantity,expires\n" + stock_rows.join("\n"))
+  write_file("slots", slots_header + slot_rows.join("\n"))
+  write_file("stock", stock_header + stock_rows.join("\n"))
   run_command("slots stock --date 2027-01-06 {options}")
 }
 
@@ -239,7 +240,7 @@ fn Route.run(self) -> CommandResult {
   })
 
   size_rows = @sizes.map(row => "{row.product.text(product_spellings)},{row.size}")
-  write_file("sizes", "product,size\n" + size_rows.join("\n"))
+  write_file("sizes", sizes_header + size_rows.join("\n"))
   var options: Text = if @tote is some(room) { "--tote {room} --sizes sizes" } else { "" }
   if @with_samples { options.add(" --samples") }
   run_on(slot_rows, @stock.map(row => "{row.product.text(product_spellings)},{row.rest}"), options)
@@ -712,8 +713,6 @@ test "--samples is in the help, and takes no value" with scenarios {
     }
   })
 }
-
-const stray_quote = "a cell runs over several lines and may hide a row, so look for a stray quote"
 
 test "ditto marks that would swallow a slot are refused" with scenarios {
   slots_file = """

@@ -1,11 +1,4 @@
-import ./helpers { cola_lot, cola_slot, day }
-
-// Returns, for each slot in order of name, the days left on each new item from front to back.
-fn days_loaded(plan: Plan) -> List<List<Int>> {
-  plan.refills.map(refill => refill.batches.flat_map(batch => {
-    List.filled(batch.count, time.days_between(day(0), plan.lots[batch.lot].expires))
-  }))
-}
+import ./helpers { cola_lot, cola_slot, day, days_loaded }
 
 fn loaded(all_slots: [Slot], lots: [Lot]) -> List<List<Int>> {
   days_loaded(share(all_slots, lots, day(0)))

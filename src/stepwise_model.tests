@@ -6,7 +6,7 @@ import random
 import time
 import ./lists
 import ./plans { Lot, Plan }
-import ./helpers { day }
+import ./helpers { day, days_loaded }
 import ./sharing
 import ./slots { Millionths, Slot }
 import ./totes
@@ -50,12 +50,6 @@ fn Route.plan(self) -> Plan { sharing.share(@slots, @lots, day(0), @tote, @with_
 
 // The days left on each slot's new items, from front to back.
 type Loaded = List<List<Int>>
-
-fn loaded_by(plan: Plan) -> Loaded {
-  plan.refills.map(refill => refill.batches.flat_map(batch => {
-    List.filled(batch.count, time.days_between(day(0), plan.lots[batch.lot].expires))
-  }))
-}
 
 fn Route.places(self) -> List<Int> { List.filled_by(@slots.size, at => at) }
 
@@ -149,12 +143,12 @@ test "the plan is the one that's made by following the rules slowly" (seed: u64)
   for _ in 0..10 {
     route = small_route(edit rng, with_samples)
     expected = route.pack_slowly()
-    expect loaded_by(route.plan()) == expected
+    expect days_loaded(route.plan()) == expected
 
     var shuffled = copy route
     rng.shuffle(edit shuffled.slots)
     rng.shuffle(edit shuffled.lots)
-    expect loaded_by(shuffled.plan()) == expected
+    expect days_loaded(shuffled.plan()) == expected
   }
 }
 
@@ -163,7 +157,7 @@ test "no tote is overfilled, and its room goes to what would run out first" (see
   with_samples = each(false, true)
   for _ in 0..20 {
     route = small_route(edit rng, with_samples)
-    loaded = loaded_by(route.plan())
+    loaded = days_loaded(route.plan())
     for at in route.places() {
       spare = route.spare_room(loaded, at)
       expect spare >= 0
@@ -226,7 +220,7 @@ test "the lists show the room used, and blame the tote for just what it kept out
 }
 
 fn expect_true_lists(route: Route) {
-  loaded = loaded_by(route.plan())
+  loaded = days_loaded(route.plan())
   for list in lists.packing_lists(route.plan(), route.with_samples).split_text("\n\n") {
     if list.is_empty() { continue }
     machine = list.trim_prefix("== ").cut(':').0
@@ -253,13 +247,13 @@ test "a tote that holds each of the lists, even with no room to spare, changes o
   for _ in 0..10 {
     var route = small_route(edit rng, with_samples)
     unlimited = sharing.share(route.slots, route.lots, day(0), none, with_samples)
-    needed = machines.map(machine => route.used(loaded_by(unlimited), machine))
+    needed = machines.map(machine => route.used(days_loaded(unlimited), machine))
     route.tote.room = max(needed.max() else 0, 1) + rng.below(2)
 
     var expected = lists.packing_lists(unlimited, with_samples).lines().map(line => copy line)
     for edit line in expected {
       if line.starts_with("== ") {
-        used = route.used(loaded_by(unlimited), line.trim_prefix("== ").cut(':').0)
+        used = route.used(days_loaded(unlimited), line.trim_prefix("== ").cut(':').0)
         line = "{line.trim_suffix(" ==")}, tote {used} of {route.tote.room} =="
       }
     }
@@ -274,8 +268,9 @@ test "samples only ever add one item to an empty slot with no sales" (seed: u64)
   for _ in 0..20 {
     route = small_route(edit rng, true)
     for tote in [none, some(route.tote)] {
-      usual = loaded_by(sharing.share(route.slots, route.lots, day(0), tote))
-      sampled = loaded_by(sharing.share(route.slots, route.lots, day(0), tote, with_samples: true))
+      usual = days_loaded(sharing.share(route.slots, route.lots, day(0), tote))
+      sampled =
+        days_loaded(sharing.share(route.slots, route.lots, day(0), tote, with_samples: true))
       for at, slot in route.slots {
         if slot.daily_sales > 0 {
           expect sampled[at] == usual[at]

@@ -227,7 +227,7 @@ Only tested:
   several at once. src/exhaustive_model.tests compares the plan with every other way to pack thousands of
   small routes.
 - That changing capitals changes neither whether the files are accepted nor the total packed of each
-  product, unless it reorders names under `--tote`. src/main.tests tries that on generated files,
+  product, unless it reorders names under `--tote`. src/mixed_capitals.tests tries that on generated files,
   and also that the order of the rows changes nothing with `--sizes`.
 - That a tote which holds each of the lists changes only the titles. src/stepwise_model.tests tries that, and
   compares the plan with one that's made by following the rules for totes and samples slowly.

@@ -1,24 +1,24 @@
 // These tests run the real main on a simulated machine.
-import random
 import server/scenarios { CommandResult, run_command, start_command, write_file }
-import ./helpers { sizes_header, slots_header, stock_header, stray_quote }
+import ./helpers { slots_header, stock_header, stray_quote }
 
 const example_slots: [u8] = embed "../example/slots.csv"
 const example_new_slots: [u8] = embed "../example/new_slots.csv"
 const example_stock: [u8] = embed "../example/stock.csv"
 const example_sizes: [u8] = embed "../example/sizes.csv"
 
-fn with_tool(scene: fn()) {
+// Runs `scene` with the files in example/, which are named slots, stock and sizes there.
+pub fn with_tool(scene: fn()) {
   files = [("slots", example_slots), ("stock", example_stock), ("sizes", example_sizes)]
   scenarios.run(main, autostart: false, files: files, scene)
 }
 
-fn refused(message: Str) -> CommandResult {
+pub fn refused(message: Str) -> CommandResult {
   CommandResult { exit_code: 2, stderr: "totes: {message}\n" }
 }
 
 // Runs the tool on two files that have these rows below their headers.
-fn run_on(slot_rows: [Text], stock_rows: [Text], options: Str = "") -> CommandResult {
+pub fn run_on(slot_rows: [Text], stock_rows: [Text], options: Str = "") -> CommandResult {
   write_file("slots", slots_header + slot_rows.join("\n"))
   write_file("stock", stock_header + stock_rows.join("\n"))
   run_command("slots stock --date 2027-01-06 {options}")
@@ -137,30 +137,6 @@ test "stock is used whatever its capitals" with scenarios {
   })
 }
 
-test "the lists use the slots file's first spelling, in any order of rows" with scenarios {
-  slot_rows: List<Text> = ["lab,B1,éclair,8,1,2", "Gym,A1,Éclair,8,2,0", "LAB,b2,Gum,5,1,5"]
-  stock_rows: List<Text> = ["ÉCLAIR,3,2027-01-07", "éclair,4,2027-01-20"]
-  expected = """
-    == Gym: 6 items for 2027-01-06 ==
-    Slot  Product  Count  Expires
-    A1    Éclair       3  2027-01-07
-    A1    Éclair       3  2027-01-20
-    Not full after loading:
-      A1  Éclair  6 of 8  out of stock
-
-    == LAB: 1 item for 2027-01-06 ==
-    Slot  Product  Count  Expires
-    B1    Éclair       1  2027-01-20
-    Not full after loading:
-      B1  Éclair  3 of 8  out of stock
-
-    """
-  with_tool(() => {
-    expect run_on(slot_rows, stock_rows) == CommandResult { stdout: expected }
-    expect run_on(slot_rows.reversed(), stock_rows.reversed()) == CommandResult { stdout: expected }
-  })
-}
-
 test "names that differ by more than capitals are still two" with scenarios {
   slot_rows: List<Text> = ["Gym,A1,Café,4,1,0", "Gym,A01,Cafe,4,1,0", "Gym,A2,Süßes,4,1,0"]
   stock_rows: List<Text> = ["CAFÉ,20,2027-09-01", "SÜSSES,20,2027-09-01"]
@@ -176,152 +152,6 @@ test "names that differ by more than capitals are still two" with scenarios {
   with_tool(() => {
     expect run_on(slot_rows, stock_rows) == CommandResult { stdout: expected }
   })
-}
-
-// Each name's spellings, in order of character code.
-const machine_spellings: List<List<Text>> = [["CAFÉ", "Café", "café"], ["CAFÉS", "cAFÉs", "cafés"]]
-
-const slot_spellings: List<List<Text>> = [
-  ["AA", "Aa", "aa"],
-  ["ББ", "Бб", "бб"],
-  ["CC", "cC", "cc"],
-]
-
-const product_spellings: List<List<Text>> = [["COLA", "Cola", "cola"], ["SÜẞ", "Süß", "süß"]]
-
-// Indexes into one of those tables.
-data Typed { name: Int, spelling: Int }
-data SlotRow { machine: Typed, slot: Typed, product: Typed, rest: Text }
-data StockRow { product: Typed, rest: Text }
-data SizeRow { product: Typed, size: Int }
-
-data Route {
-  slots: List<SlotRow>,
-  stock: List<StockRow>,
-  sizes: List<SizeRow>,
-  tote: Int?,
-  with_samples: Bool = false,
-}
-
-fn draw_name(edit rng: random.Rng, spellings: [List<Text>]) -> Typed {
-  name = rng.below(spellings.size)
-  Typed { name, spelling: rng.below(spellings[name].size) }
-}
-
-fn draw_route(edit rng: random.Rng) -> Route {
-  sizes = List.filled_by(product_spellings.size, name => {
-    SizeRow { product: Typed { name, spelling: rng.below(3) }, size: 1 + rng.below(3) }
-  })
-
-  var route = Route { slots: [], stock: [], sizes, tote: none }
-  for _ in 0..rng.between(2, 4) {
-    route.slots.push(SlotRow {
-      machine: draw_name(edit rng, machine_spellings),
-      slot: draw_name(edit rng, slot_spellings),
-      product: draw_name(edit rng, product_spellings),
-      rest: "6,{rng.below(3)},{rng.below(3)}",
-    })
-
-    route.stock.push(StockRow {
-      product: draw_name(edit rng, product_spellings),
-      rest: "{rng.below(6)},2027-01-0{rng.between(5, 9)}",
-    })
-  }
-
-  route
-}
-
-fn Typed.text(self, spellings: [List<Text>]) -> Text { spellings[@name][@spelling] }
-
-fn Route.run(self) -> CommandResult {
-  slot_rows = @slots.map(row => {
-    place = "{row.machine.text(machine_spellings)},{row.slot.text(slot_spellings)}"
-    "{place},{row.product.text(product_spellings)},{row.rest}"
-  })
-
-  size_rows = @sizes.map(row => "{row.product.text(product_spellings)},{row.size}")
-  write_file("sizes", sizes_header + size_rows.join("\n"))
-  var options: Text = if @tote is some(room) { "--tote {room} --sizes sizes" } else { "" }
-  if @with_samples { options.add(" --samples") }
-  run_on(slot_rows, @stock.map(row => "{row.product.text(product_spellings)},{row.rest}"), options)
-}
-
-// Changes to this name's first spelling in `column`, if it's there.
-fn Typed.follow(edit self, column: [Typed]) {
-  @spelling = column.filter(it => it.name == @name).map(it => it.spelling).min() else return
-}
-
-// Returns the files as one careful hand would have typed them.
-fn Route.tidied(take self) -> Route {
-  (machines, products) = (@slots.map(row => row.machine), @slots.map(row => row.product))
-  for edit row in @slots {
-    row.machine.follow(machines)
-    row.product.follow(products)
-  }
-
-  for edit row in @stock { row.product.follow(products) }
-  for edit row in @sizes { row.product.follow(products) }
-  self
-}
-
-fn Route.in_capitals(take self) -> Route {
-  for edit row in @slots {
-    row.machine.spelling = 0
-    row.slot.spelling = 0
-    row.product.spelling = 0
-  }
-
-  for edit row in @stock { row.product.spelling = 0 }
-  for edit row in @sizes { row.product.spelling = 0 }
-  self
-}
-
-fn machine_order(printed: Str) -> List<Text> {
-  printed.lines().filter(line => line.starts_with("==")).map(line => caseless(line.cut(':').0))
-}
-
-fn packed_by_product(printed: Str) -> List<Int> {
-  rows = printed.lines().filter(line => not line.starts_with(" ")).map(line => line.words().list())
-  product_spellings.map(spellings => {
-    rows
-      .filter(row => row.size == 4 and spellings.has(row[1]))
-      .sum(row => row[2].to_int() else panic("that's the count"))
-  })
-}
-
-fn expect_only_spelling_changes(seed: u64, tote: Int?) {
-  var rng = random.new(seed)
-  var route = Route { ..draw_route(edit rng), tote, with_samples: each(false, true) }
-  places = Set.of(route.slots.map(row => (row.machine.name, row.slot.name)))
-  with_tool(() => {
-    outcome = route.run()
-    expect outcome.exit_code == if places.size == route.slots.size { 0 } else { 2 }
-    if outcome.exit_code != 0 { return }
-
-    expect outcome.stdout.count("==\n") == Set.of(route.slots.map(row => row.machine.name)).size
-    expect outcome == route.tidied().run()
-
-    // With totes, the totals may depend on which machine is listed first. No spelling changes the
-    // order of the products.
-    in_capitals = route.in_capitals().run().stdout
-    if tote is none or machine_order(outcome.stdout) == machine_order(in_capitals) {
-      expect packed_by_product(outcome.stdout) == packed_by_product(in_capitals)
-    }
-
-    rng.shuffle(edit route.slots)
-    rng.shuffle(edit route.stock)
-    rng.shuffle(edit route.sizes)
-    expect route.run() == outcome
-  })
-}
-
-test "capitals only choose the spelling, and the order of rows nothing" (seed: u64) with scenarios {
-  expect_only_spelling_changes(seed, none)
-}
-
-test "with totes, capitals can also reorder names, but do no more" (seed: u64, room: u8)
-    with scenarios {
-  expect_only_spelling_changes(seed, 1 + Int(room) % 8)
 }
 
 test "several spaces in a name count as one, and print as one" with scenarios {

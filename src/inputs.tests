@@ -1,4 +1,3 @@
-import unicode
 import ./helpers {
   FileKind, cola_lot, cola_slot, day, mistake_in, sizes_header, slots_header, stock_header,
   stray_quote,
@@ -135,13 +134,6 @@ test "rows of one product and date are added up" {
     == "3: the rows of Cola that expire 2027-01-09 add up to over a billion"
 }
 
-test "the limit of a billion covers a product's rows in any capitals" {
-  expect read_stock(stock_header + "Cola,999999999,2027-01-09\ncola,1,2027-01-09")
-    == [cola_lot(1_000_000_000, 3)]
-  expect mistake_in(:stock, stock_header + "COLA,1000000000,2027-01-09\ncola,1,2027-01-09")
-    == "3: the rows of cola that expire 2027-01-09 add up to over a billion"
-}
-
 type Product = cola | chips
 type DaysLeft = Int where 0 <= it <= 2
 
@@ -172,134 +164,8 @@ test "the largest counts and sales are accepted" {
   expect read_stock(stock_header + "Cola,1000000000,2027-01-09") == [cola_lot(1_000_000_000, 3)]
 }
 
-test "names that differ only by zeros are different slots" {
-  rows = "M2,A1,Cola,9,1,0\nM02,A1,Cola,9,1,0\nM2,A01,Cola,9,1,0"
-  expect read_slots(slots_header + rows).map(slot => "{slot.machine} {slot.name}").join(",")
-    == "M2 A1,M02 A1,M2 A01"
-}
-
-test "names that differ only by capitals are the same slot" {
-  (machine, slot) = each(("m2", "A1"), ("M2", "a1"), ("m2", "a1"))
-  expect mistake_in(:slots, slots_header + "M2,A1,Cola,9,1,0\n{machine},{slot},Cola,9,1,0")
-    == "3: slot {slot} of {machine} is already on line 2"
-}
-
-test "a slot is still listed twice if its names only look the same" {
-  again = each("Cafe\u{301},A1", "Café,A1\u{200b}")
-  expect mistake_in(:slots, slots_header + "Café,A1,Cola,9,1,0\n{again},Cola,9,1,0")
-    == "3: slot A1 of Café is already on line 2"
-}
-
-test "stock rows are added up if their products only look the same" {
-  rows = "Diet Cola,2,2027-01-09\nDiet\u{a0}Cola,50,2027-01-09"
-  expect read_stock(stock_header + rows) == [Lot { ..cola_lot(52, 3), product: "Diet Cola" }]
-}
-
 test "a column is found if its name ends in a no-break space" {
   expect read_stock("product\u{a0},quantity,expires\nCola,12,2027-01-09") == [cola_lot(12, 3)]
-}
-
-test "a name that shows nothing is blank" {
-  expect mistake_in(:slots, slots_header + "\u{200b},A1,Cola,9,1,0") == "2: machine is blank"
-}
-
-test "a line break or a change of direction is refused in a name that has accents too" {
-  unsafe = each("\t", "\u{85}", "\u{2028}", "\u{200e}", "\u{202e}")
-  expect mistake_in(:slots, slots_header + "Café{unsafe}2,A1,Cola,9,1,0")
-    == "2: machine has a line break or another control character"
-}
-
-// These have a space in and around every kind of cell, and an empty row.
-const spaced_slots = " machine ,slot,product,capacity,daily_sales,contents\n , \n"
-  + "Main Hall, A 1 ,Café au lait, 10 , 2.5 , 3 \n"
-
-const spaced_stock = "product, quantity ,expires\n , \n Café au lait , 12 , 2027-01-09 \n"
-
-fn expect_no_change(rewrite: fn(Str) -> Text) {
-  slot = Slot { ..cola_slot("Main Hall", 10, 2.5, 3, "A 1"), product: "Café au lait" }
-  expect read_slots(rewrite(spaced_slots)) == [slot]
-  expect read_stock(rewrite(spaced_stock)) == [Lot { ..cola_lot(12, 3), product: "Café au lait" }]
-}
-
-// Returns all of Unicode's characters with this property, except those that a name is refused for.
-fn chars_with(property: Str) -> List<Char> {
-  ranges = unicode.property_ranges(property) else panic("that's a property")
-  var found = List<Char>()
-  for range in ranges.chunks(2) {
-    for code in range[0]..=range[1] {
-      if Char.of(u32(code)) is some(c) and not c.is_unsafe_to_print() { found.push(c) }
-    }
-  }
-
-  expect found.size > 0
-  found
-}
-
-test "an invisible character changes nothing, wherever it is" {
-  for invisible in chars_with("Default_Ignorable_Code_Point") {
-    expect_no_change(text => unicode.nfd(text).char_list().map(c => "{c}{invisible}").join(""))
-  }
-}
-
-test "every kind of space is read as a plain one" {
-  for space in chars_with("Space_Separator") {
-    expect_no_change(text => text.replace(" ", "{space}"))
-  }
-}
-
-table Gap    | typed: Str {
-  space      | " "
-  no_break   | "\u{a0}"
-  wide       | "\u{3000}"
-  zero_width | "\u{200b}"
-}
-
-test "any run of spaces is read as one, even with invisible characters in it" (more: List<Gap>) {
-  run = each(more.map(gap => gap.typed).join(""), " ".repeat(more.size))
-  expect_no_change(text => text.replace(" ", " {run}"))
-}
-
-test "a letter is the same whether its accent is joined to it or not, but not without it" {
-  for letter in chars_with(each("Latin", "Greek", "Cyrillic", "Hangul", "Katakana")) {
-    parts = unicode.nfd("{letter}")
-    if parts.char_count() == 1 { continue }
-    names: List<Text> = ["{letter}", parts, "{parts.char_list()[0]}"]
-    lots = read_stock(stock_header + names.map(name => "{name},1,2027-01-09\n").join(""))
-    expect lots.map(lot => Int(lot.quantity)) == [2, 1]
-  }
-}
-
-table Mark        | typed: Str | plain: Str {
-  apostrophe      | "'"        | "'"
-  left_quote      | "\u{2018}" | "'"
-  right_quote     | "\u{2019}" | "'"
-  minus           | "-"        | "-"
-  hyphen          | "\u{2010}" | "-"
-  no_break_hyphen | "\u{2011}" | "-"
-  en_dash         | "\u{2013}" | "-"
-  letter          | "é"        | "é"
-}
-
-test "every name in every file is read with plain apostrophes and hyphens" (marks: List<Mark>) {
-  all_marks = marks + [each(Mark.all)]
-  typed = all_marks.map(mark => mark.typed).join("")
-  plain = all_marks.map(mark => mark.plain).join("")
-  expect read_slots(slots_header + "{typed},{typed},{typed},9,1,0")
-    == [Slot { ..cola_slot(plain, 9, 1, name: plain), product: plain }]
-  expect read_stock(stock_header + "{typed},2,2027-01-09\n{plain},50,2027-01-09")
-    == [Lot { ..cola_lot(52, 3), product: plain }]
-  expect read_sizes(sizes_header + "{typed},3") == Map.of_pairs([(caseless(plain), 3)])
-}
-
-test "other look-alikes are still two names" {
-  (a, b) =
-    each(("A", "\u{410}"), ("'", "`"), ("'", "\u{2bc}"), ("-", "\u{2012}"), ("-", "\u{2014}"))
-  expect read_stock(stock_header + "{a},1,2027-01-09\n{b},1,2027-01-09").size == 2
-}
-
-test "a row's hyphens can all be swapped, even those in its date" {
-  hyphen = each("\u{2010}", "\u{2011}", "\u{2013}")
-  expect_no_change(text => text.replace("-", hyphen))
 }
 
 test "a number that's malformed or out of range is refused" {

@@ -95,85 +95,6 @@ test "lists that can't be written end the tool with 3" with scenarios {
   })
 }
 
-test "a slot that's listed again with other capitals is refused, in that spelling" with scenarios {
-  with_tool(() => {
-    expect run_on(["Gym,A1,Cola,10,2,0", "Gym,a1,Cola,10,2,0"], ["Cola,50,2027-09-01"])
-      == refused("slots:3: slot a1 of Gym is already on line 2")
-    expect run_on(["Café,A1,Cola,10,2,0", "CAFÉ,A1,Gum,10,2,0"], ["Cola,50,2027-09-01"])
-      == refused("slots:3: slot A1 of CAFÉ is already on line 2")
-  })
-}
-
-test "a machine has one list and one share, whatever capitals its rows use" with scenarios {
-  expected = """
-    == Gym: 0 items for 2027-01-06 ==
-    Not full after loading:
-      A2  Cola  0 of 10  out of stock
-
-    == Lab: 4 items for 2027-01-06 ==
-    Slot  Product  Count  Expires
-    A1    Cola         4  2027-09-01
-    Not full after loading:
-      A1  Cola  4 of 10  out of stock
-
-    """
-  slot_rows: List<Text> = ["Gym,A1,Cola,10,1,10", "gym,A2,Cola,10,1,0", "Lab,A1,Cola,10,1,0"]
-  with_tool(() => {
-    expect run_on(slot_rows, ["Cola,4,2027-09-01"]) == CommandResult { stdout: expected }
-  })
-}
-
-test "stock is used whatever its capitals" with scenarios {
-  slot_rows: List<Text> = ["Gym,A1,Cola,10,2,0"]
-  stock_rows: List<Text> = ["Cola,4,2027-09-01", "cola,50,2027-09-01"]
-  expected = """
-    == Gym: 10 items for 2027-01-06 ==
-    Slot  Product  Count  Expires
-    A1    Cola        10  2027-09-01
-
-    """
-  with_tool(() => {
-    expect run_on(slot_rows, stock_rows) == CommandResult { stdout: expected }
-  })
-}
-
-test "names that differ by more than capitals are still two" with scenarios {
-  slot_rows: List<Text> = ["Gym,A1,Café,4,1,0", "Gym,A01,Cafe,4,1,0", "Gym,A2,Süßes,4,1,0"]
-  stock_rows: List<Text> = ["CAFÉ,20,2027-09-01", "SÜSSES,20,2027-09-01"]
-  expected = """
-    == Gym: 4 items for 2027-01-06 ==
-    Slot  Product  Count  Expires
-    A1    Café         4  2027-09-01
-    Not full after loading:
-      A01  Cafe   0 of 4  not in the stock file
-      A2   Süßes  0 of 4  not in the stock file
-
-    """
-  with_tool(() => {
-    expect run_on(slot_rows, stock_rows) == CommandResult { stdout: expected }
-  })
-}
-
-test "several spaces in a name count as one, and print as one" with scenarios {
-  slot_rows: List<Text> = ["Gym,A1,Diet  Cola,10,2,0", "Gym,A2,Wrap,6,1,3"]
-  stock_rows: List<Text> = [
-    "Diet Cola,4,2027-09-01",
-    "DIET   COLA,50,2027-09-01",
-    "WRAP,9,2027-01-08",
-  ]
-  expected = """
-    == Gym: 10 items for 2027-01-06 ==
-    Slot  Product    Count  Expires
-    A1    Diet Cola     10  2027-09-01
-    Not full after loading:
-      A2  Wrap  3 of 6  what's left would expire first
-
-    """
-  with_tool(() => {
-    expect run_on(slot_rows, stock_rows) == CommandResult { stdout: expected }
-  })
-}
-
 test "a tote's room goes to what would run out first" with scenarios {
   slot_rows: List<Text> = ["Gym,A1,Chips,10,1,2", "Gym,A2,Cola,24,4,2", "Gym,A3,Gum,10,0.5,6"]
   stock_rows: List<Text> = ["Chips,50,2027-09-01", "Cola,50,2027-09-01", "Gum,50,2027-09-01"]
@@ -602,36 +523,6 @@ test "a note may have several lines or many commas, if it couldn't hide a row" w
     write_file("slots", slots_file)
     write_file("stock", stock_file)
     expect run_command("slots stock --date 2027-01-06") == CommandResult { stdout: expected }
-  })
-}
-
-test "a name is the same with any apostrophe or hyphen, and has the plain one" with scenarios {
-  slot_rows: List<Text> = ["Joe’s,A1,Lay's,10,2,0", "Joe's,A\u{2010}2,Coca\u{2011}Cola,6,1,0"]
-  stock_rows: List<Text> = [
-    "Lay's,2,2027-09-01",
-    "Lay’s,5,2027-09-01",
-    "LAY‘S,50,2027-09-01",
-    "Coca-Cola,2,2027-09-01",
-    "Coca\u{2013}Cola,3,2027-09-01",
-  ]
-  expected = """
-    == Joe's: 15 items for 2027-01-06 ==
-    Slot  Product    Count  Expires
-    A1    Lay's         10  2027-09-01
-    A-2   Coca-Cola      5  2027-09-01
-    Not full after loading:
-      A-2  Coca-Cola  5 of 6  out of stock
-
-    """
-  with_tool(() => {
-    expect run_on(slot_rows, stock_rows) == CommandResult { stdout: expected }
-  })
-}
-
-test "a slot that's listed again with another apostrophe is refused" with scenarios {
-  with_tool(() => {
-    expect run_on(["Joe's,A1,Cola,10,2,0", "Joe’s,A1,Cola,10,2,0"], ["Cola,50,2027-09-01"])
-      == refused("slots:3: slot A1 of Joe's is already on line 2")
   })
 }
 

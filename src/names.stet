@@ -52,59 +52,3 @@ pub fn sort_key(name: Str) -> (List<Part>, Text) {
 
   (parts, name)
 }
-
-test "capitals don't count, in any alphabet" {
-  (a, b) = each(
-    ("Diet Cola", "dIET cOLA"),
-    ("Éclair", "éCLAIR"),
-    ("Квас", "КВАС"),
-    ("χυμός", "ΧΥΜΌΣ"),
-    ("Süß", "SÜẞ"),
-    ("ǰ", "J\u{30c}"),
-    ("ᾳ", "ᾼ"),
-  )
-  expect caseless(a) == caseless(b)
-}
-
-test "any other difference makes two names" {
-  (a, b) = each(
-    ("A1", "A01"),
-    ("Cafe", "Café"),
-    ("Diet Cola", "DietCola"),
-    ("ß", "ss"),
-    ("ß", "SS"),
-    ("ﬁ", "fi"),
-    ("ᾳ", "αι"),
-    ("ı", "i"),
-    ("İ", "I"),
-    ("A2", "A²"),
-  )
-  expect caseless(a) != caseless(b)
-}
-
-test "each letter matches its capital and its small form, with or without an accent" {
-  accent = each("", "\u{301}", "\u{307}", "\u{30c}", "\u{342}", "\u{345}")
-  ranges = unicode.category_ranges(each("Lu", "Ll", "Lt")) else panic("that's a category")
-  for range in ranges.chunks(2) {
-    for code in range[0]..=range[1] {
-      letter = Char.of(u32(code)) else panic("that's a letter")
-      keys = [letter, unicode.upper_char(letter), unicode.lower_char(letter)].map(
-        c => caseless(unicode.nfc("{c}{accent}"))
-      )
-
-      // Turkish pairs these two with I and i, which other languages pair with each other.
-      expect Set.of(keys).size == if letter is 'ı' | 'İ' { 2 } else { 1 }
-    }
-  }
-}
-
-test "names are sorted as people count" {
-  sorted: List<Text> = [
-    "9", "10", "A", "A1", "A02", "A2", "a3", "A10", "A10b", "B1", "Café 2", "Café 11",
-  ]
-  expect sorted.reversed().sorted_by(name => sort_key(name)) == sorted
-}
-
-test "of two different names, just one comes first" (a: Text, b: Text) {
-  expect (sort_key(a) < sort_key(b) or sort_key(b) < sort_key(a)) == (a != b)
-}

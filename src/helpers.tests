@@ -30,6 +30,12 @@ pub fn cola_lot(quantity: Count, days_left: Int = 365) -> Lot {
   Lot { product: "Cola", expires: day(days_left), quantity }
 }
 
+pub fn slot_of(product: Str, machine: Str, name: Str, daily_sales: DailySales) -> Slot {
+  Slot { ..cola_slot(machine, 20, daily_sales, name: name), product }
+}
+
+pub fn lot_of(product: Str, quantity: Count = 99) -> Lot { Lot { ..cola_lot(quantity), product } }
+
 // Returns, for each slot in order of name, the days left on each new item from front to back.
 pub fn days_loaded(plan: Plan) -> List<List<Int>> {
   plan.refills.map(refill => refill.batches.flat_map(batch => {

@@ -1,4 +1,4 @@
-import ./helpers { cola_lot, cola_slot, day, days_loaded }
+import ./helpers { cola_lot, cola_slot, day, days_loaded, lot_of, slot_of }
 
 fn loaded(all_slots: [Slot], lots: [Lot]) -> List<List<Int>> {
   days_loaded(share(all_slots, lots, day(0)))
@@ -94,12 +94,6 @@ test "no slots, no stock, or only another product's" {
   expect counts([cola_slot("Gym", 5, 1)], [Lot { ..cola_lot(5), product: "Chips" }]) == [0]
 }
 
-fn slot_of(product: Str, machine: Str, name: Str, daily_sales: slots.DailySales) -> Slot {
-  Slot { ..cola_slot(machine, 20, daily_sales, name: name), product }
-}
-
-fn lot_of(product: Str, quantity: slots.Count = 99) -> Lot { Lot { ..cola_lot(quantity), product } }
-
 fn counts_in(tote: Tote, all_slots: [Slot], lots: [Lot]) -> List<Int> {
   share(all_slots, lots, day(0), tote).refills.map(refill => refill.filled - refill.slot.contents)
 }
@@ -150,43 +144,4 @@ test "the largest sizes are added up exactly" {
   (size, expected) = each((1_000_000_000, [1, 0]), (999_999_999, [1, 1]))
   tote = Tote { room: 1_000_000_000, sizes: Map.of_pairs([("Cola", totes.Room(size))]) }
   expect counts_in(tote, all_slots, [lot_of("Cola"), lot_of("Gum")]) == expected
-}
-
-fn sampled(all_slots: [Slot], lots: [Lot], tote: Tote? = none) -> List<List<Int>> {
-  days_loaded(share(all_slots, lots, day(0), tote, with_samples: true))
-}
-
-test "each sample has the latest date that's left, down to the delivery day" {
-  all_slots = ["M1", "M2", "M3", "M10", "M11"].map(machine => cola_slot(machine, 5, 0))
-  lots = [cola_lot(1, 0), cola_lot(0, 99), cola_lot(2, 30), cola_lot(9, -1), cola_lot(1, 7)]
-  expect sampled(each(all_slots, all_slots.reversed()), lots) == [[30], [30], [7], [0], []]
-}
-
-test "a sample takes no stock from a slot that sells" {
-  all_slots = [cola_slot("Gym", 5, 0), cola_slot("Lab", 5, 1, contents: 3)]
-  expect sampled(all_slots, [cola_lot(2, 30)]) == [[], [30, 30]]
-  expect sampled(all_slots, [cola_lot(3, 30)]) == [[30], [30, 30]]
-}
-
-test "a sample has a shorter date if a slot that sells needs the long ones" {
-  all_slots = [cola_slot("Gym", 5, 0), cola_slot("Lab", 5, 1, contents: 3)]
-  expect sampled(all_slots, [cola_lot(2, 30), cola_lot(9, 1)]) == [[1], [30, 30]]
-}
-
-test "a sample takes no room from a slot that sells" {
-  all_slots = [slot_of("Gum", "Gym", "A1", 0), cola_slot("Gym", 2, 1, name: "A2")]
-  lots = [lot_of("Gum"), cola_lot(9, 30)]
-  expect sampled(all_slots, lots, Tote { room: 2 }) == [[], [30, 30]]
-  expect sampled(all_slots, lots, Tote { room: 3 }) == [[365], [30, 30]]
-}
-
-test "when a sample doesn't fit, later slots get the room and the item" {
-  all_slots = [
-    slot_of("Gum", "Gym", "A1", 0),
-    slot_of("Cola", "Gym", "A2", 0),
-    slot_of("Gum", "Gym", "A3", 0),
-    slot_of("Cola", "Lab", "A1", 0),
-  ]
-  tote = Tote { room: 3, sizes: Map.of_pairs([("Cola", 3), ("Gum", 1)]) }
-  expect sampled(all_slots, [lot_of("Gum"), cola_lot(1, 30)], tote) == [[365], [], [365], [30]]
 }

@@ -3,8 +3,8 @@ import ./helpers { cola_lot, cola_slot, day }
 import ./sharing
 import ./totes { Tote }
 
-fn lists_for(all_slots: [Slot], lots: [Lot]) -> Text {
-  packing_lists(sharing.share(all_slots, lots, day(0)))
+pub fn lists_for(all_slots: [Slot], lots: [Lot], tote: Tote? = none) -> Text {
+  packing_lists(sharing.share(all_slots, lots, day(0), tote))
 }
 
 test "a list goes slot by slot, and from front to back" {
@@ -50,17 +50,6 @@ test "a machine that gets nothing still has a list, which says why" {
     """
 }
 
-test "leftover stock counts through the day that it expires" {
-  (days_left, reason) = each((-1, "out of stock"), (0, "what's left would expire first"))
-  lots = [cola_lot(9, days_left), cola_lot(0, 30)]
-  expect lists_for([cola_slot("Gym", 9, 1, contents: 1)], each(lots, lots.reversed())) == """
-    == Gym: 0 items for 2027-01-06 ==
-    Not full after loading:
-      A1  Cola  1 of 9  {reason}
-
-    """
-}
-
 test "machines whose names differ only by accents or zeros each get one list" {
   (first, second) = each(("Cafe", "Café"), ("M02", "M2"))
   all_slots = [
@@ -84,23 +73,3 @@ test "machines whose names differ only by accents or zeros each get one list" {
 }
 
 test "no machines make no lists" { expect lists_for([], [cola_lot(5)]) == "" }
-
-test "the tote is only the reason if an item that's left would stay fresh at the slot's back" {
-  (left, reason) = each(
-    (cola_lot(1, 3), "no room in the tote"),
-    (cola_lot(1, 2), "what's left would expire first"),
-    (cola_lot(1, -1), "out of stock"),
-    (cola_lot(0, 30), "out of stock"),
-  )
-  all_slots = [cola_slot("Gym", 9, 1, contents: 2), cola_slot("Gym", 9, 0, name: "A2")]
-  lots = [cola_lot(1, 2), left, cola_lot(5, -2), cola_lot(0, 40)]
-  expect packing_lists(sharing.share(all_slots, lots, day(0), Tote { room: 1 })) == """
-    == Gym: 1 item for 2027-01-06, tote 1 of 1 ==
-    Slot  Product  Count  Expires
-    A1    Cola         1  2027-01-08
-    Not full after loading:
-      A1  Cola  3 of 9  {reason}
-      A2  Cola  0 of 9  no sales
-
-    """
-}

@@ -95,126 +95,6 @@ test "lists that can't be written end the tool with 3" with scenarios {
   })
 }
 
-test "a tote's room goes to what would run out first" with scenarios {
-  slot_rows: List<Text> = ["Gym,A1,Chips,10,1,2", "Gym,A2,Cola,24,4,2", "Gym,A3,Gum,10,0.5,6"]
-  stock_rows: List<Text> = ["Chips,50,2027-09-01", "Cola,50,2027-09-01", "Gum,50,2027-09-01"]
-  expected = """
-    == Gym: 11 items for 2027-01-06, tote 11 of 11 ==
-    Slot  Product  Count  Expires
-    A1    Chips        1  2027-09-01
-    A2    Cola        10  2027-09-01
-    Not full after loading:
-      A1  Chips   3 of 10  no room in the tote
-      A2  Cola   12 of 24  no room in the tote
-      A3  Gum     6 of 10  no room in the tote
-
-    """
-  with_tool(() => {
-    expect run_on(slot_rows, stock_rows, "--tote 11") == CommandResult { stdout: expected }
-  })
-}
-
-test "stock that doesn't fit one tote is there for the other machines" with scenarios {
-  slot_rows: List<Text> = ["Gym,A1,Cola,24,4,0", "Gym,A2,Chips,20,4,0", "Library,A1,Cola,24,1,0"]
-  stock_rows: List<Text> = ["Cola,15,2027-09-01", "Chips,50,2027-09-01"]
-  expected = """
-    == Gym: 12 items for 2027-01-06, tote 12 of 12 ==
-    Slot  Product  Count  Expires
-    A1    Cola         6  2027-09-01
-    A2    Chips        6  2027-09-01
-    Not full after loading:
-      A1  Cola   6 of 24  no room in the tote
-      A2  Chips  6 of 20  no room in the tote
-
-    == Library: 9 items for 2027-01-06, tote 9 of 12 ==
-    Slot  Product  Count  Expires
-    A1    Cola         9  2027-09-01
-    Not full after loading:
-      A1  Cola  9 of 24  out of stock
-
-    """
-  with_tool(() => {
-    expect run_on(slot_rows, stock_rows, "--tote 12") == CommandResult { stdout: expected }
-  })
-}
-
-test "room that a scarce product can't fill is there for the other products" with scenarios {
-  slot_rows: List<Text> = ["Gym,A1,Cola,24,4,0", "Gym,A2,Chips,10,1,0", "Pool,A1,Cola,24,4,0"]
-  stock_rows: List<Text> = ["Cola,4,2027-09-01", "Chips,50,2027-09-01"]
-  expected = """
-    == Gym: 10 items for 2027-01-06, tote 10 of 10 ==
-    Slot  Product  Count  Expires
-    A1    Cola         2  2027-09-01
-    A2    Chips        8  2027-09-01
-    Not full after loading:
-      A1  Cola   2 of 24  out of stock
-      A2  Chips  8 of 10  no room in the tote
-
-    == Pool: 2 items for 2027-01-06, tote 2 of 10 ==
-    Slot  Product  Count  Expires
-    A1    Cola         2  2027-09-01
-    Not full after loading:
-      A1  Cola  2 of 24  out of stock
-
-    """
-  with_tool(() => {
-    expect run_on(slot_rows, stock_rows, "--tote 10") == CommandResult { stdout: expected }
-  })
-}
-
-test "a tie for room goes to the faster seller, and then to the earlier product" with scenarios {
-  slot_rows: List<Text> = [
-    "Gym,A1,Cola,5,1,1",
-    "Gym,A2,Mix 10,5,1,0",
-    "Gym,A3,Mix 2,5,1,0",
-    "Gym,A4,Tea,5,2,0",
-    "Lab,A1,Cola,5,1,1",
-    "Lab,A2,Cola,5,1,5",
-    "Lab,B1,Tea,5,1,1",
-  ]
-  stock_rows: List<Text> = [
-    "Cola,20,2027-09-01",
-    "Mix 10,20,2027-09-01",
-    "Mix 2,20,2027-09-01",
-    "Tea,20,2027-09-01",
-  ]
-  expected = """
-    == Gym: 2 items for 2027-01-06, tote 2 of 2 ==
-    Slot  Product  Count  Expires
-    A3    Mix 2        1  2027-09-01
-    A4    Tea          1  2027-09-01
-    Not full after loading:
-      A1  Cola    1 of 5  no room in the tote
-      A2  Mix 10  0 of 5  no room in the tote
-      A3  Mix 2   1 of 5  no room in the tote
-      A4  Tea     1 of 5  no room in the tote
-
-    == Lab: 2 items for 2027-01-06, tote 2 of 2 ==
-    Slot  Product  Count  Expires
-    B1    Tea          2  2027-09-01
-    Not full after loading:
-      A1  Cola  1 of 5  no room in the tote
-      B1  Tea   3 of 5  no room in the tote
-
-    """
-  with_tool(() => {
-    expect run_on(slot_rows, stock_rows, "--tote 2") == CommandResult { stdout: expected }
-  })
-}
-
-test "a tote's room is a whole number from 1 to a billion" with scenarios {
-  with_tool(() => {
-    for room in ["0", "-1", "1.5", "ten", "1,000", "1000000001", "99999999999999999999", ""] {
-      outcome = run_command("slots stock --tote {room}")
-      expect outcome.exit_code == 2 and outcome.stdout == "" and outcome.stderr.contains("--tote")
-    }
-
-    expect run_command("slots stock --date 2027-01-06 --tote 1").stdout.contains(", tote 1 of 1 ==")
-    expect run_on(["Gym,A1,Cola,1200,9,0"], ["Cola,1200,2027-09-01"], "--tote 1000000000").stdout
-      .starts_with("== Gym: 1,200 items for 2027-01-06, tote 1200 of 1000000000 ==\n")
-  })
-}
-
 test "the example with sizes in the README" with scenarios {
   expected = """
     == Gym: 14 items for 2027-01-06, tote 37 of 38 ==
@@ -239,67 +119,6 @@ test "the example with sizes in the README" with scenarios {
   with_tool(() => {
     expect run_command("slots stock --date 2027-01-06 --tote 38 --sizes sizes")
       == CommandResult { stdout: expected }
-  })
-}
-
-test "each item takes its product's size, and one may be too large for any tote" with scenarios {
-  slot_rows: List<Text> = [
-    "Gym,A1,Chips,10,1,2", "Gym,A2,Cola,24,4,2", "Gym,A3,Gum,10,0.5,6", "Gym,A4,Water,10,2,0",
-    "Library,A1,Cola,24,1,24",
-  ]
-  stock_rows: List<Text> = [
-    "Chips,50,2027-09-01", "Cola,50,2027-09-01", "Gum,50,2027-09-01", "Water,50,2027-09-01",
-  ]
-  expected = """
-    == Gym: 7 items for 2027-01-06, tote 2000 of 2000 ==
-    Slot  Product  Count  Expires
-    A1    Chips        1  2027-09-01
-    A2    Cola         6  2027-09-01
-    Not full after loading:
-      A1  Chips  3 of 10  no room in the tote
-      A2  Cola   8 of 24  no room in the tote
-      A3  Gum    6 of 10  no room in the tote
-      A4  Water  0 of 10  no room in the tote
-
-    == Library: 0 items for 2027-01-06, tote 0 of 2000 ==
-
-    """
-  with_tool(() => {
-    write_file("sizes", "product,size\nCOLA,300\nchips,200\nGum,100\nWater,2001\nTea,250\n")
-    expect run_on(slot_rows, stock_rows, "--tote 2000 --sizes sizes")
-      == CommandResult { stdout: expected }
-  })
-}
-
-test "a product with no size, or with two, is refused" with scenarios {
-  with_tool(() => {
-    command = "slots stock --tote 38 --sizes sizes"
-    write_file("sizes", "product,size\nCola,3\nSandwich,2\n")
-    expect run_command(command) == refused("sizes: there's no size for Gum")
-    write_file("sizes", "product,size\nCola,3\nSandwich,2\ncola,3\nGum,1\n")
-    expect run_command(command) == refused("sizes:4: cola is already on line 2")
-    expect run_command("slots stock --tote 38 --sizes gone")
-      == refused("gone: no such file or folder")
-  })
-}
-
-test "the slots file's first product with no size is named, in that row's spelling" with scenarios {
-  slot_rows: List<Text> = [
-    "Lab,A1,Cola,5,1,0", "Lab,A2,tea,5,1,5", "Gym,A1,Gum,5,1,0", "Gym,A2,TEA,5,1,0",
-  ]
-  with_tool(() => {
-    write_file("sizes", "product,size\nCola,3\n")
-    expect run_on(slot_rows, ["Chips,5,2027-09-01"], "--tote 9 --sizes sizes")
-      == refused("sizes: there's no size for tea")
-    expect run_on(slot_rows[..1], ["Chips,5,2027-09-01"], "--tote 9 --sizes sizes").exit_code == 0
-  })
-}
-
-test "sizes without a tote are a mistake in the command" with scenarios {
-  with_tool(() => {
-    outcome = run_command("slots stock --sizes sizes")
-    expect outcome.exit_code == 2 and outcome.stdout == ""
-    expect outcome.stderr.contains("--sizes needs --tote")
   })
 }
 

@@ -1,4 +1,7 @@
+// Who gets a scarce product, and then who gets a tote's room.
+import server/scenarios { CommandResult }
 import ./helpers { cola_lot, cola_slot, day, days_loaded, lot_of, slot_of }
+import ./main { run_on, with_tool }
 
 fn loaded(all_slots: [Slot], lots: [Lot]) -> List<List<Int>> {
   days_loaded(share(all_slots, lots, day(0)))
@@ -94,6 +97,8 @@ test "no slots, no stock, or only another product's" {
   expect counts([cola_slot("Gym", 5, 1)], [Lot { ..cola_lot(5), product: "Chips" }]) == [0]
 }
 
+// The rest are about totes.
+
 fn counts_in(tote: Tote, all_slots: [Slot], lots: [Lot]) -> List<Int> {
   share(all_slots, lots, day(0), tote).refills.map(refill => refill.filled - refill.slot.contents)
 }
@@ -144,4 +149,111 @@ test "the largest sizes are added up exactly" {
   (size, expected) = each((1_000_000_000, [1, 0]), (999_999_999, [1, 1]))
   tote = Tote { room: 1_000_000_000, sizes: Map.of_pairs([("Cola", totes.Room(size))]) }
   expect counts_in(tote, all_slots, [lot_of("Cola"), lot_of("Gum")]) == expected
+}
+
+test "a tote's room goes to what would run out first" with scenarios {
+  slot_rows: List<Text> = ["Gym,A1,Chips,10,1,2", "Gym,A2,Cola,24,4,2", "Gym,A3,Gum,10,0.5,6"]
+  stock_rows: List<Text> = ["Chips,50,2027-09-01", "Cola,50,2027-09-01", "Gum,50,2027-09-01"]
+  expected = """
+    == Gym: 11 items for 2027-01-06, tote 11 of 11 ==
+    Slot  Product  Count  Expires
+    A1    Chips        1  2027-09-01
+    A2    Cola        10  2027-09-01
+    Not full after loading:
+      A1  Chips   3 of 10  no room in the tote
+      A2  Cola   12 of 24  no room in the tote
+      A3  Gum     6 of 10  no room in the tote
+
+    """
+  with_tool(() => {
+    expect run_on(slot_rows, stock_rows, "--tote 11") == CommandResult { stdout: expected }
+  })
+}
+
+test "stock that doesn't fit one tote is there for the other machines" with scenarios {
+  slot_rows: List<Text> = ["Gym,A1,Cola,24,4,0", "Gym,A2,Chips,20,4,0", "Library,A1,Cola,24,1,0"]
+  stock_rows: List<Text> = ["Cola,15,2027-09-01", "Chips,50,2027-09-01"]
+  expected = """
+    == Gym: 12 items for 2027-01-06, tote 12 of 12 ==
+    Slot  Product  Count  Expires
+    A1    Cola         6  2027-09-01
+    A2    Chips        6  2027-09-01
+    Not full after loading:
+      A1  Cola   6 of 24  no room in the tote
+      A2  Chips  6 of 20  no room in the tote
+
+    == Library: 9 items for 2027-01-06, tote 9 of 12 ==
+    Slot  Product  Count  Expires
+    A1    Cola         9  2027-09-01
+    Not full after loading:
+      A1  Cola  9 of 24  out of stock
+
+    """
+  with_tool(() => {
+    expect run_on(slot_rows, stock_rows, "--tote 12") == CommandResult { stdout: expected }
+  })
+}
+
+test "room that a scarce product can't fill is there for the other products" with scenarios {
+  slot_rows: List<Text> = ["Gym,A1,Cola,24,4,0", "Gym,A2,Chips,10,1,0", "Pool,A1,Cola,24,4,0"]
+  stock_rows: List<Text> = ["Cola,4,2027-09-01", "Chips,50,2027-09-01"]
+  expected = """
+    == Gym: 10 items for 2027-01-06, tote 10 of 10 ==
+    Slot  Product  Count  Expires
+    A1    Cola         2  2027-09-01
+    A2    Chips        8  2027-09-01
+    Not full after loading:
+      A1  Cola   2 of 24  out of stock
+      A2  Chips  8 of 10  no room in the tote
+
+    == Pool: 2 items for 2027-01-06, tote 2 of 10 ==
+    Slot  Product  Count  Expires
+    A1    Cola         2  2027-09-01
+    Not full after loading:
+      A1  Cola  2 of 24  out of stock
+
+    """
+  with_tool(() => {
+    expect run_on(slot_rows, stock_rows, "--tote 10") == CommandResult { stdout: expected }
+  })
+}
+
+test "a tie for room goes to the faster seller, and then to the earlier product" with scenarios {
+  slot_rows: List<Text> = [
+    "Gym,A1,Cola,5,1,1",
+    "Gym,A2,Mix 10,5,1,0",
+    "Gym,A3,Mix 2,5,1,0",
+    "Gym,A4,Tea,5,2,0",
+    "Lab,A1,Cola,5,1,1",
+    "Lab,A2,Cola,5,1,5",
+    "Lab,B1,Tea,5,1,1",
+  ]
+  stock_rows: List<Text> = [
+    "Cola,20,2027-09-01",
+    "Mix 10,20,2027-09-01",
+    "Mix 2,20,2027-09-01",
+    "Tea,20,2027-09-01",
+  ]
+  expected = """
+    == Gym: 2 items for 2027-01-06, tote 2 of 2 ==
+    Slot  Product  Count  Expires
+    A3    Mix 2        1  2027-09-01
+    A4    Tea          1  2027-09-01
+    Not full after loading:
+      A1  Cola    1 of 5  no room in the tote
+      A2  Mix 10  0 of 5  no room in the tote
+      A3  Mix 2   1 of 5  no room in the tote
+      A4  Tea     1 of 5  no room in the tote
+
+    == Lab: 2 items for 2027-01-06, tote 2 of 2 ==
+    Slot  Product  Count  Expires
+    B1    Tea          2  2027-09-01
+    Not full after loading:
+      A1  Cola  1 of 5  no room in the tote
+      B1  Tea   3 of 5  no room in the tote
+
+    """
+  with_tool(() => {
+    expect run_on(slot_rows, stock_rows, "--tote 2") == CommandResult { stdout: expected }
+  })
 }

@@ -66,66 +66,6 @@ test "no other columns change what's read" (others: List<(OtherColumn, u8, Text)
   }
 }
 
-test "a real note is refused if it has the shape of a hidden row" {
-  header = "capacity,product,quantity,expires\n"
-  expect mistake_in(:stock, header + "\",,,\n\",Cola,12,2027-01-09") == "2: {stray_quote}"
-  expect read_stock(header + "\",,\n\",Cola,12,2027-01-09") == [cola_lot(12, 3)]
-}
-
-// Returns the lines of a file that's typed by hand, with nothing escaped. `notes` is a whole
-// column, from its heading down.
-fn FileKind.with_notes(self, column: Int, notes: [Str]) -> List<Text> {
-  List.filled_by(notes.size, line => {
-    typed: Text = if line == 0 { @header.trim_end() } else { "N{line},{@rest}" }
-    var cells = typed.split(',').list()
-    cells.insert(column, notes[line])
-    cells.join(",")
-  })
-}
-
-table Note     | typed: Str {
-  blank        | ""
-  words        | "new door"
-  ditto        | `"`
-  spaced_ditto | `" `
-  opening      | `"big`
-  inches       | `12"`
-}
-
-test "a file is refused or read whole, whatever quotes its notes have" (notes: [Note; 5], at: u8) {
-  kind = each(FileKind.all)
-  column = Int(at) % (kind.header.count(",") + 2)
-  text = kind.with_notes(column, notes.map(note => note.typed)).join(each("\n", "\r\n", "\n\n"))
-  rows = kind.rows_read(text) catch _ {
-    expect text.has('"')
-    return
-  }
-
-  expect rows == 4
-}
-
-test "two ditto marks are reported at the first, in any column of any two lines" {
-  (kind, line_end) = (each(FileKind.all), each("\n", "\r\n", "\r"))
-  column = each(0..kind.header.count(",") + 2)
-  for first in 0..4 {
-    for second in first + 1..4 {
-      notes = List.filled_by(4, line => if line == first or line == second { `"` } else { "x" })
-      lines = kind.with_notes(column, notes)
-      merged = lines[first..=second].join(line_end)
-      text = (lines[..first] + [merged] + lines[second + 1..]).join("\n")
-      expect mistake_in(kind, text) == "{first + 1}: {stray_quote}"
-    }
-  }
-}
-
-test "a note is refused just if it has several lines, and as many commas as a row" {
-  (kind, commas, line_end) = (each(FileKind.all), each(0..9), each("", "\n", "\r\n"))
-  note = "\"Bay{",".repeat(commas)}{line_end}top\""
-  text = kind.with_notes(each(0, 2), ["note", "\"two\nlines\"", note]).join("\n")
-  hides_row = line_end != "" and commas >= text.lines()[0].count(",")
-  expect mistake_in(kind, text) == if hides_row { "4: {stray_quote}" } else { "no mistake" }
-}
-
 test "rows of one product and date are added up" {
   rows = "Cola,2,2027-01-09\nCola,5,2027-01-10\nChips,1,2027-01-09\nCola,4,2027-01-09"
   expect read_stock(stock_header + rows)

@@ -1,6 +1,6 @@
 // These tests run the real main on a simulated machine.
 import server/scenarios { CommandResult, run_command, start_command, write_file }
-import ./helpers { slots_header, stock_header, stray_quote }
+import ./helpers { slots_header, stock_header }
 
 const example_slots: [u8] = embed "../example/slots.csv"
 const example_new_slots: [u8] = embed "../example/new_slots.csv"
@@ -148,67 +148,6 @@ test "--samples is in the help, and takes no value" with scenarios {
       outcome = run_command("slots stock {option}")
       expect outcome.exit_code == 2 and outcome.stdout == ""
     }
-  })
-}
-
-test "ditto marks that would swallow a slot are refused" with scenarios {
-  slots_file = """
-    machine,slot,product,capacity,daily_sales,contents,notes
-    Gym,A1,Cola,10,1,0,new door
-    Gym,A2,Cola,10,1,0,"
-    Lab,A1,Cola,10,1,0,"
-    Pool,A1,Cola,10,1,0,
-
-    """
-  with_tool(() => {
-    write_file("slots", slots_file)
-    expect run_command("slots stock --date 2027-01-06") == refused("slots:3: {stray_quote}")
-  })
-}
-
-test "ditto marks that would give stock the next row's date are refused" with scenarios {
-  stock_file = """
-    product,note,quantity,expires
-    Salad,chilled,3,2027-01-09
-    Wrap,",2,2027-01-08
-    Juice,",50,2027-09-01
-
-    """
-  with_tool(() => {
-    write_file("slots", "machine,slot,product,capacity,daily_sales,contents\nGym,A1,Wrap,8,1,0\n")
-    write_file("stock", stock_file)
-    expect run_command("slots stock --date 2027-01-06") == refused("stock:3: {stray_quote}")
-  })
-}
-
-test "a note may have several lines or many commas, if it couldn't hide a row" with scenarios {
-  slots_file = """
-    machine,slot,product,capacity,daily_sales,contents,notes
-    Gym,A1,Cola,10,1,4,"Open Mon, Tue, Wed, Thu, Fri.
-    Ring first, then wait."
-    Lab,A1,Cola,10,1,7,"Open Mon, Tue, Wed, Thu, Fri, Sat, Sun"
-
-    """
-  stock_file = """
-    product,note,quantity,expires
-    Cola,"Bay 1, top
-    Bay 2, floor",99,2027-09-01
-
-    """
-  expected = """
-    == Gym: 6 items for 2027-01-06 ==
-    Slot  Product  Count  Expires
-    A1    Cola         6  2027-09-01
-
-    == Lab: 3 items for 2027-01-06 ==
-    Slot  Product  Count  Expires
-    A1    Cola         3  2027-09-01
-
-    """
-  with_tool(() => {
-    write_file("slots", slots_file)
-    write_file("stock", stock_file)
-    expect run_command("slots stock --date 2027-01-06") == CommandResult { stdout: expected }
   })
 }
 

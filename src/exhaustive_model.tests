@@ -4,8 +4,8 @@
 // or with stepwise_model.tests, so that one slip can't change two of them.
 import random
 import time
-import ./plans { Lot, Plan, Refill }
 import ./helpers { day }
+import ./plans { Lot, Plan, Refill }
 import ./sharing
 import ./slots { Count, DailySales, Millionths, Slot }
 import ./totes { Room, Tote }

@@ -1,7 +1,11 @@
+// Reading the three files. See also names.tests and stray_quotes.tests.
+import server/scenarios { CommandResult, run_command, write_file }
 import ./helpers {
-  FileKind, cola_lot, cola_slot, day, mistake_in, sizes_header, slots_header, stock_header,
-  stray_quote,
+  cola_lot, cola_slot, day, mistake_in, sizes_header, slots_header, stock_header, stray_quote,
 }
+import ./main { refused, run_on, with_tool }
+
+// The layout of a file.
 
 test "each column goes to its own field" {
   expect read_slots(slots_header + "Gym,A1,Cola,10,2.5,3") == [cola_slot("Gym", 10, 2.5, 3)]
@@ -20,6 +24,10 @@ test "an empty row is skipped, however many cells it has and wherever it is" {
   expect read_stock("{empty}{stock_header}{empty}Cola,12,2027-01-09\n{empty}") == [cola_lot(12, 3)]
   expect mistake_in(:stock, stock_header + "{empty}Cola,12")
     == "3: a row has a different number of cells than the header"
+}
+
+test "a column is found if its name ends in a no-break space" {
+  expect read_stock("product\u{a0},quantity,expires\nCola,12,2027-01-09") == [cola_lot(12, 3)]
 }
 
 test "a column that's read can't be there twice" {
@@ -66,26 +74,52 @@ test "no other columns change what's read" (others: List<(OtherColumn, u8, Text)
   }
 }
 
-test "rows of one product and date are added up" {
-  rows = "Cola,2,2027-01-09\nCola,5,2027-01-10\nChips,1,2027-01-09\nCola,4,2027-01-09"
-  expect read_stock(stock_header + rows)
-    == [cola_lot(6, 3), cola_lot(5, 4), Lot { ..cola_lot(1, 3), product: "Chips" }]
-  expect mistake_in(:stock, stock_header + "Cola,1000000000,2027-01-09\nCola,1,2027-01-09")
-    == "3: the rows of Cola that expire 2027-01-09 add up to over a billion"
-}
-
-type Product = cola | chips
-type DaysLeft = Int where 0 <= it <= 2
-
-test "each lot has the sum of its rows, in any order" (rows: List<(Product, DaysLeft, u16)>) {
-  lines = rows.map(((product, days, quantity)) => "{product.name},{quantity},{day(days)}\n")
-  lots = read_stock(stock_header + lines.join(""))
-  expect lots.size == Set.of(rows.map(row => (row.0, row.1))).size
-  for (product, days, _) in rows {
-    quantity = rows.filter(row => row.0 == product and row.1 == days).sum(row => Int(row.2))
-    expect lots.has(Lot { product: product.name, expires: day(days), quantity })
+test "a file that's empty, of the other kind or not CSV is refused" {
+  expect read_slots(each("", stock_header)) fails Mistake {
+    line: 1,
+    message: "there's no column named machine",
   }
+
+  expect mistake_in(:stock, stock_header + "Cola,1,2027-01-09\n\"Cola,1")
+    == "3: a quote isn't closed"
+  expect mistake_in(:stock, stock_header + "Cola,1,200,2027-01-09").starts_with("2: ")
 }
+
+test "an export with semicolons, only CR between lines or another encoding is refused"
+    with scenarios {
+  with_tool(() => {
+    write_file("semicolons", "product;quantity;expires\nCola;5;2027-09-01\n")
+    write_file("cr", "product,quantity,expires,note\rCola,5,2027-09-01,new\r")
+    write_file("latin1", concat(["product,quantity,expires\nCaf", [0xe9], ",5,2027-09-01\n"]))
+    for file in ["semicolons", "cr", "latin1"] {
+      outcome = run_command("slots {file}")
+      expect outcome.exit_code == 2 and outcome.stdout == ""
+    }
+  })
+}
+
+test "a slots file with only its header is refused, but not such a stock file" with scenarios {
+  empty_rows: List<Text> = [each("", ",,,,,\n", "\r\n , \n\u{200b}\n")]
+  with_tool(() => {
+    expect run_on(empty_rows, ["Cola,15,2027-09-01"]) == refused("slots: the file has no slots")
+    expect run_on(["Gym,A1,Cola,5,1,5"], empty_rows)
+      == CommandResult { stdout: "== Gym: 0 items for 2027-01-06 ==\n" }
+  })
+}
+
+test "a damaged file is read or refused, with no panic" (position: u16, new_char: Char?) {
+  var chars = "{slots_header}\"Gym, 2\",A1,Cola,10,2.5,3\nLab,A1,Cola,8,.5,0\n".char_list()
+  at = Int(position) % chars.size
+  if new_char is some(c) { chars[at] = c } else { chars.truncate(at) }
+  found = read_slots(chars.map(c => "{c}").join("")) catch e {
+    expect 1 <= e.line <= 4
+    return
+  }
+
+  expect found.size <= 2
+}
+
+// Numbers and dates.
 
 test "daily sales are read to the millionth, and the rest is dropped" (millionths: u32, rest: u8) {
   text = "{millionths / 1_000_000}.{(millionths % 1_000_000).zero_pad(6)}"
@@ -102,10 +136,6 @@ test "the largest counts and sales are accepted" {
   expect read_slots(slots_header + "Gym,A1,Cola,1000000000,1000000,1000000000")
     == [cola_slot("Gym", 1_000_000_000, 1_000_000, 1_000_000_000)]
   expect read_stock(stock_header + "Cola,1000000000,2027-01-09") == [cola_lot(1_000_000_000, 3)]
-}
-
-test "a column is found if its name ends in a no-break space" {
-  expect read_stock("product\u{a0},quantity,expires\nCola,12,2027-01-09") == [cola_lot(12, 3)]
 }
 
 test "a number that's malformed or out of range is refused" {
@@ -128,6 +158,8 @@ test "a date that's missing or unclear is refused" {
     == "2: expires must be a date such as 2027-03-31"
 }
 
+// The rows of each kind of file.
+
 test "a slot that's overfull, unnamed or listed twice is refused" {
   expect mistake_in(:slots, slots_header + "Gym,A1,Cola,10,1,11")
     == "2: contents of 11 exceed capacity of 10"
@@ -140,27 +172,25 @@ test "a slot that's overfull, unnamed or listed twice is refused" {
   ) == "5: slot A1 of Gym is already on line 2"
 }
 
-test "a file that's empty, of the other kind or not CSV is refused" {
-  expect read_slots(each("", stock_header)) fails Mistake {
-    line: 1,
-    message: "there's no column named machine",
-  }
-
-  expect mistake_in(:stock, stock_header + "Cola,1,2027-01-09\n\"Cola,1")
-    == "3: a quote isn't closed"
-  expect mistake_in(:stock, stock_header + "Cola,1,200,2027-01-09").starts_with("2: ")
+test "rows of one product and date are added up" {
+  rows = "Cola,2,2027-01-09\nCola,5,2027-01-10\nChips,1,2027-01-09\nCola,4,2027-01-09"
+  expect read_stock(stock_header + rows)
+    == [cola_lot(6, 3), cola_lot(5, 4), Lot { ..cola_lot(1, 3), product: "Chips" }]
+  expect mistake_in(:stock, stock_header + "Cola,1000000000,2027-01-09\nCola,1,2027-01-09")
+    == "3: the rows of Cola that expire 2027-01-09 add up to over a billion"
 }
 
-test "a damaged file is read or refused, with no panic" (position: u16, new_char: Char?) {
-  var chars = "{slots_header}\"Gym, 2\",A1,Cola,10,2.5,3\nLab,A1,Cola,8,.5,0\n".char_list()
-  at = Int(position) % chars.size
-  if new_char is some(c) { chars[at] = c } else { chars.truncate(at) }
-  found = read_slots(chars.map(c => "{c}").join("")) catch e {
-    expect 1 <= e.line <= 4
-    return
-  }
+type Product = cola | chips
+type DaysLeft = Int where 0 <= it <= 2
 
-  expect found.size <= 2
+test "each lot has the sum of its rows, in any order" (rows: List<(Product, DaysLeft, u16)>) {
+  lines = rows.map(((product, days, quantity)) => "{product.name},{quantity},{day(days)}\n")
+  lots = read_stock(stock_header + lines.join(""))
+  expect lots.size == Set.of(rows.map(row => (row.0, row.1))).size
+  for (product, days, _) in rows {
+    quantity = rows.filter(row => row.0 == product and row.1 == days).sum(row => Int(row.2))
+    expect lots.has(Lot { product: product.name, expires: day(days), quantity })
+  }
 }
 
 test "sizes are read like the other files" {

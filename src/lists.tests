@@ -1,5 +1,5 @@
-import ./plans { Lot }
 import ./helpers { cola_lot, cola_slot, day }
+import ./plans { Lot }
 import ./sharing
 import ./totes { Tote }
 

@@ -1,4 +1,5 @@
-// These tests run the real main on a simulated machine.
+// The README's examples, the command line and the exit codes. These tests run the real main on a
+// simulated machine, and the other test files borrow the `pub` helpers to do the same.
 import server/scenarios { CommandResult, run_command, start_command, write_file }
 import ./helpers { slots_header, stock_header }
 
@@ -49,52 +50,6 @@ test "the example in the README" with scenarios {
   })
 }
 
-test "the delivery is today in the local time zone, unless a date is given" with scenarios {
-  with_tool(() => {
-    // These zones are 26 hours apart, so they never have the same date.
-    for (setting, offset) in [("EAST-14", 14h), ("WEST12", -12h)] {
-      date = time.date(Clock.now() + offset)
-      expect run_command("TZ={setting} slots stock").stdout.contains(" for {date} ==")
-    }
-
-    expect run_command("TZ=Nowhere/Land slots stock").exit_code == 2
-    expect run_command("TZ=Nowhere/Land slots stock --date 2027-01-06").exit_code == 0
-  })
-}
-
-test "bad input is reported, and no list is printed" with scenarios {
-  with_tool(() => {
-    write_file("typo", "product,quantity,expires\nCola,5,2027-09-01\nGum,x,2028-01-01\n")
-    expect run_command("slots typo")
-      == refused("typo:3: quantity must be a whole number from 0 to 1000000000")
-    expect run_command("stock slots") == refused("stock:1: there's no column named machine")
-    expect run_command("slots gone") == refused("gone: no such file or folder")
-    expect run_command("slots").exit_code == 2
-    expect run_command("slots stock --date 2027-02-30").exit_code == 2
-  })
-}
-
-test "an export with semicolons, only CR between lines or another encoding is refused"
-    with scenarios {
-  with_tool(() => {
-    write_file("semicolons", "product;quantity;expires\nCola;5;2027-09-01\n")
-    write_file("cr", "product,quantity,expires,note\rCola,5,2027-09-01,new\r")
-    write_file("latin1", concat(["product,quantity,expires\nCaf", [0xe9], ",5,2027-09-01\n"]))
-    for file in ["semicolons", "cr", "latin1"] {
-      outcome = run_command("slots {file}")
-      expect outcome.exit_code == 2 and outcome.stdout == ""
-    }
-  })
-}
-
-test "lists that can't be written end the tool with 3" with scenarios {
-  with_tool(() => {
-    process = start_command("slots stock")
-    process.close_output()
-    expect process.wait_for_exit(1m) == 3
-  })
-}
-
 test "the example with sizes in the README" with scenarios {
   expected = """
     == Gym: 14 items for 2027-01-06, tote 37 of 38 ==
@@ -141,6 +96,39 @@ test "the example with samples in the README" with scenarios {
   })
 }
 
+test "the delivery is today in the local time zone, unless a date is given" with scenarios {
+  with_tool(() => {
+    // These zones are 26 hours apart, so they never have the same date.
+    for (setting, offset) in [("EAST-14", 14h), ("WEST12", -12h)] {
+      date = time.date(Clock.now() + offset)
+      expect run_command("TZ={setting} slots stock").stdout.contains(" for {date} ==")
+    }
+
+    expect run_command("TZ=Nowhere/Land slots stock").exit_code == 2
+    expect run_command("TZ=Nowhere/Land slots stock --date 2027-01-06").exit_code == 0
+  })
+}
+
+test "bad input is reported, and no list is printed" with scenarios {
+  with_tool(() => {
+    write_file("typo", "product,quantity,expires\nCola,5,2027-09-01\nGum,x,2028-01-01\n")
+    expect run_command("slots typo")
+      == refused("typo:3: quantity must be a whole number from 0 to 1000000000")
+    expect run_command("stock slots") == refused("stock:1: there's no column named machine")
+    expect run_command("slots gone") == refused("gone: no such file or folder")
+    expect run_command("slots").exit_code == 2
+    expect run_command("slots stock --date 2027-02-30").exit_code == 2
+  })
+}
+
+test "lists that can't be written end the tool with 3" with scenarios {
+  with_tool(() => {
+    process = start_command("slots stock")
+    process.close_output()
+    expect process.wait_for_exit(1m) == 3
+  })
+}
+
 test "--samples is in the help, and takes no value" with scenarios {
   with_tool(() => {
     expect run_command("--help").stdout.contains("--samples")
@@ -148,14 +136,5 @@ test "--samples is in the help, and takes no value" with scenarios {
       outcome = run_command("slots stock {option}")
       expect outcome.exit_code == 2 and outcome.stdout == ""
     }
-  })
-}
-
-test "a slots file with only its header is refused, but not such a stock file" with scenarios {
-  empty_rows: List<Text> = [each("", ",,,,,\n", "\r\n , \n\u{200b}\n")]
-  with_tool(() => {
-    expect run_on(empty_rows, ["Cola,15,2027-09-01"]) == refused("slots: the file has no slots")
-    expect run_on(["Gym,A1,Cola,5,1,5"], empty_rows)
-      == CommandResult { stdout: "== Gym: 0 items for 2027-01-06 ==\n" }
   })
 }

@@ -4,24 +4,24 @@
 // planner or with exhaustive_model.tests, so that one slip can't change two of them.
 import random
 import time
+import ./helpers { day, days_loaded }
 import ./lists
 import ./plans { Lot, Plan }
-import ./helpers { day, days_loaded }
 import ./sharing
 import ./slots { Millionths, Slot }
-import ./totes
+import ./totes { Room, Tote }
 
 // Each is in order as people count, which isn't the order by character code.
 const machines: List<Text> = ["m2", "M9", "M10"]
 const products: List<Text> = ["cola", "Mix 2", "Mix 10"]
 
 // The slots are in order of machine and name, as a plan's are.
-data Route { slots: List<Slot>, lots: List<Lot>, tote: totes.Tote, with_samples: Bool }
+data Route { slots: List<Slot>, lots: List<Lot>, tote: Tote, with_samples: Bool }
 
 // The sales are whole halves, so that supplies often tie.
 fn small_route(edit rng: random.Rng, with_samples: Bool) -> Route {
-  sizes = Map.of(products, product => (product, totes.Room(1 + rng.below(4))))
-  tote = totes.Tote { room: 1 + rng.below(20), sizes }
+  sizes = Map.of(products, product => (product, Room(1 + rng.below(4))))
+  tote = Tote { room: 1 + rng.below(20), sizes }
   var route = Route { slots: [], lots: [], tote, with_samples }
   for machine in machines {
     for number in 0..rng.below(5) {

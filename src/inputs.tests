@@ -19,11 +19,39 @@ test "a spreadsheet's export is read" {
   expect read_slots(text) == [cola_slot("Gym, upstairs", 10, 0.428571, 3)]
 }
 
+test "a spreadsheet's marks, spaces and accents are evened out in every column" with scenarios {
+  slots_file = "\u{feff}Contents,Daily_Sales,Capacity,Product,Slot,Machine,Price\r\n"
+    + "1, 0.428571428571429 ,8,E\u{301}clair\u{a0},A1\u{200b},Café,1.50\r\n,,,,,,\r\n"
+  stock_file = "expires,product,quantity\r\n"
+    + "2027\u{2011}01\u{2011}13,Éclair,3\r\n2027\u{2013}01\u{2013}20,éclair,9\r\n"
+  expected = """
+    == Café: 5 items for 2027-01-06 ==
+    Slot  Product  Count  Expires
+    A1    Éclair       2  2027-01-13
+    A1    Éclair       3  2027-01-20
+    Not full after loading:
+      A1  Éclair  6 of 8  what's left would expire first
+
+    """
+  with_tool(() => {
+    write_file("slots", slots_file)
+    write_file("stock", stock_file)
+    expect run_command("slots stock --date 2027-01-06") == CommandResult { stdout: expected }
+  })
+}
+
 test "an empty row is skipped, however many cells it has and wherever it is" {
   empty = each("\n", "  \n", ",\n", ",,\n", " , ,,,,,,\n")
   expect read_stock("{empty}{stock_header}{empty}Cola,12,2027-01-09\n{empty}") == [cola_lot(12, 3)]
   expect mistake_in(:stock, stock_header + "{empty}Cola,12")
     == "3: a row has a different number of cells than the header"
+}
+
+test "a mistake's line number counts the empty lines above it" with scenarios {
+  with_tool(() => {
+    expect run_on(["Gym,A1,Cola,10,1,0", "", "Gym,A2,Cola,10,1,11"], ["Cola,9,2027-09-01"])
+      == refused("slots:4: contents of 11 exceed capacity of 10")
+  })
 }
 
 test "a column is found if its name ends in a no-break space" {

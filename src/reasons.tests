@@ -1,5 +1,5 @@
 // The reason that's printed for each short slot. stepwise_model.tests tries it on random routes.
-import server/scenarios { CommandResult }
+import server/scenarios { CommandResult, write_file }
 import ./helpers { cola_lot, cola_slot }
 import ./lists { lists_for }
 import ./main { run_on, with_tool }
@@ -83,12 +83,121 @@ test "a full tote is blamed if a better supplied machine or a sample got the sto
   })
 }
 
+test "a full tote isn't blamed unless the other machine could spare an item" with scenarios {
+  slot_rows: List<Text> = [
+    "A,A1,Cola,20,2,0", "B,A1,Cola,20,1,0", "C,A1,Tea,20,2,0", "D,A1,Tea,20,1,0",
+    "E,A1,Wrap,20,1,0", "F,A1,Wrap,20,4,4", "F,A2,Wrap,30,0.1,30",
+  ]
+  stock_rows: List<Text> = [
+    "Cola,7,2027-09-01", "Tea,8,2027-09-01", "Wrap,4,2027-09-01", "Wrap,5,2027-01-08",
+  ]
+  expected = """
+    == A: 4 items for 2027-01-06, tote 4 of 4 ==
+    Slot  Product  Count  Expires
+    A1    Cola         4  2027-09-01
+    Not full after loading:
+      A1  Cola  4 of 20  out of stock
+
+    == B: 3 items for 2027-01-06, tote 3 of 4 ==
+    Slot  Product  Count  Expires
+    A1    Cola         3  2027-09-01
+    Not full after loading:
+      A1  Cola  3 of 20  out of stock
+
+    == C: 4 items for 2027-01-06, tote 4 of 4 ==
+    Slot  Product  Count  Expires
+    A1    Tea          4  2027-09-01
+    Not full after loading:
+      A1  Tea  4 of 20  no room in the tote
+
+    == D: 4 items for 2027-01-06, tote 4 of 4 ==
+    Slot  Product  Count  Expires
+    A1    Tea          4  2027-09-01
+    Not full after loading:
+      A1  Tea  4 of 20  out of stock
+
+    == E: 4 items for 2027-01-06, tote 4 of 4 ==
+    Slot  Product  Count  Expires
+    A1    Wrap         3  2027-01-08
+    A1    Wrap         1  2027-09-01
+    Not full after loading:
+      A1  Wrap  4 of 20  no room in the tote
+
+    == F: 4 items for 2027-01-06, tote 4 of 4 ==
+    Slot  Product  Count  Expires
+    A1    Wrap         2  2027-01-08
+    A1    Wrap         2  2027-09-01
+    Not full after loading:
+      A1  Wrap  8 of 20  no room in the tote
+
+    """
+  with_tool(() => {
+    expect run_on(slot_rows, stock_rows, "--tote 4") == CommandResult { stdout: expected }
+  })
+}
+
+test "what a machine could spare is worked out exactly for the largest slots" with scenarios {
+  slot_rows: List<Text> = [
+    "A,A1,Cola,1000000000,1000000,999999990", "B,A1,Cola,1000000000,999999.999999,999999992",
+    "C,A1,Cola,1000000000,1000000,999999980",
+  ]
+  stock_rows: List<Text> = ["Cola,7,9999-12-31"]
+  expected = """
+    == A: 3 items for 2027-01-06, tote 3 of 3 ==
+    Slot  Product  Count  Expires
+    A1    Cola         3  9999-12-31
+    Not full after loading:
+      A1  Cola  999999993 of 1000000000  out of stock
+
+    == B: 1 item for 2027-01-06, tote 1 of 3 ==
+    Slot  Product  Count  Expires
+    A1    Cola         1  9999-12-31
+    Not full after loading:
+      A1  Cola  999999993 of 1000000000  out of stock
+
+    == C: 3 items for 2027-01-06, tote 3 of 3 ==
+    Slot  Product  Count  Expires
+    A1    Cola         3  9999-12-31
+    Not full after loading:
+      A1  Cola  999999983 of 1000000000  no room in the tote
+
+    """
+  with_tool(() => {
+    expect run_on(slot_rows, stock_rows, "--tote 3") == CommandResult { stdout: expected }
+  })
+}
+
 test "a product is out of stock once a sample has taken the last of it" with scenarios {
   slot_rows: List<Text> = ["Gym,A1,Wrap,6,1,3", "Lab,A1,Wrap,6,0,0"]
   (quantity, reason) = each((1, "out of stock"), (2, "what's left would expire first"))
   with_tool(() => {
     printed = run_on(slot_rows, ["Wrap,{quantity},2027-01-07"], "--samples").stdout
     expect printed.contains("  A1  Wrap  3 of 6  {reason}\n")
+  })
+}
+
+test "a slot that sells gets its reason from what the samples leave" with scenarios {
+  slot_rows: List<Text> = [
+    "Gym,A1,Wrap,6,1,3", "Gym,A2,Salad,6,1,3", "Lab,A1,Wrap,6,0,0", "Lab,A2,Salad,6,0.0000009,0",
+  ]
+  stock_rows: List<Text> = ["Wrap,1,2027-01-07", "Salad,2,2027-01-07"]
+  expected = """
+    == Gym: 0 items for 2027-01-06 ==
+    Not full after loading:
+      A1  Wrap   3 of 6  out of stock
+      A2  Salad  3 of 6  what's left would expire first
+
+    == Lab: 2 items for 2027-01-06 ==
+    Slot  Product  Count  Expires
+    A1    Wrap         1  2027-01-07
+    A2    Salad        1  2027-01-07
+    Not full after loading:
+      A1  Wrap   1 of 6  no sales
+      A2  Salad  1 of 6  no sales
+
+    """
+  with_tool(() => {
+    expect run_on(slot_rows, stock_rows, "--samples") == CommandResult { stdout: expected }
   })
 }
 
@@ -121,6 +230,35 @@ test "a slot that gets no sample is told why" with scenarios {
     """
   with_tool(() => {
     expect run_on(slot_rows, stock_rows, "--tote 10 --samples")
+      == CommandResult { stdout: expected }
+  })
+}
+
+test "a missing sample only blames the tote if an item was left in date" with scenarios {
+  slot_rows: List<Text> = [
+    "Gym,A1,Gum,10,0,0", "Gym,A2,Soup,6,0,0", "Gym,A3,Salad,6,0,0", "Gym,A4,Gum,10,0,0",
+    "Gym,A5,Tea,6,0,0",
+  ]
+  stock_rows: List<Text> = [
+    "Gum,2,2028-01-01", "Soup,4,2027-01-06", "Salad,4,2027-01-05", "Salad,0,2027-09-01",
+    "Tea,0,2027-09-01",
+  ]
+  expected = """
+    == Gym: 2 items for 2027-01-06, tote 2 of 3 ==
+    Slot  Product  Count  Expires
+    A1    Gum          1  2028-01-01
+    A4    Gum          1  2028-01-01
+    Not full after loading:
+      A1  Gum    1 of 10  no sales
+      A2  Soup    0 of 6  no sample: no room in the tote
+      A3  Salad   0 of 6  no sample: out of stock
+      A4  Gum    1 of 10  no sales
+      A5  Tea     0 of 6  no sample: out of stock
+
+    """
+  with_tool(() => {
+    write_file("sizes", "product,size\nGum,1\nSoup,3\nSalad,3\nTea,1\n")
+    expect run_on(slot_rows, stock_rows, "--tote 3 --sizes sizes --samples")
       == CommandResult { stdout: expected }
   })
 }

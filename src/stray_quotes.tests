@@ -2,7 +2,7 @@
 import server/scenarios { CommandResult, run_command, write_file }
 import ./helpers { FileKind, cola_lot, mistake_in, stray_quote }
 import ./inputs { read_stock }
-import ./main { refused, with_tool }
+import ./main { refused, run_on, with_tool }
 
 test "ditto marks that would swallow a slot are refused" with scenarios {
   slots_file = """
@@ -31,6 +31,14 @@ test "ditto marks that would give stock the next row's date are refused" with sc
     write_file("slots", "machine,slot,product,capacity,daily_sales,contents\nGym,A1,Wrap,8,1,0\n")
     write_file("stock", stock_file)
     expect run_command("slots stock --date 2027-01-06") == refused("stock:3: {stray_quote}")
+  })
+}
+
+test "ditto marks that would give a product the next row's size are refused" with scenarios {
+  with_tool(() => {
+    write_file("sizes", "product,note,size\nCola,\",3\nGum,\",1\n")
+    expect run_on(["Gym,A1,Cola,10,1,0"], ["Cola,9,2027-09-01"], "--tote 9 --sizes sizes")
+      == refused("sizes:2: {stray_quote}")
   })
 }
 

@@ -1,8 +1,7 @@
 // Reads the slots, stock and sizes files. Each is CSV, with its columns named in the first row.
 import csv
 import time { Date }
-import unicode
-import ./names { caseless }
+import ./names { as_seen, caseless }
 import ./plans { Lot }
 import ./slots { Count, DailySales, Millionths, Slot }
 import ./totes { Room }
@@ -127,32 +126,6 @@ fn next_filled_row(edit reader: csv.Reader) -> Bool {
   }
 
   false
-}
-
-// Returns a cell as a person sees it: with no invisible characters, one plain space between words
-// and none at the ends, plain apostrophes and hyphens, and one way to write each accent.
-fn as_seen(cell: Str) -> Text {
-  // This is only for speed.
-  if cell.bytes.is_ascii() and not cell.contains("  ") { return unicode.trim(cell) }
-
-  var seen = ""
-  for c in cell.chars {
-    if c.is_unsafe_to_print() {
-      seen.push_char(c)  // `Row.name` refuses it.
-    } else if c.is_space() {
-      if not seen.ends_with(" ") { seen.push(' ') }
-    } else if not unicode.is_default_ignorable(c) {
-      seen.push_char(plain_mark(c))
-    }
-  }
-
-  unicode.nfc(unicode.trim(seen))
-}
-
-table plain_mark(c: Char) -> Char {
-  '\u{2018}' or '\u{2019}'               => '\''
-  '\u{2010}' or '\u{2011}' or '\u{2013}' => '-'
-  else                                   => c
 }
 
 fn Row.slot(self) -> Slot {

@@ -1,10 +1,43 @@
 // Which names are one name, and the order of machines and slots.
+//
+// Two names are one if they're the same after two steps. `as_seen` evens out how a name was typed,
+// and gives the name that's printed. `caseless` then takes away its capitals, just to compare it.
 import unicode
 
 const digits = ascii_set("0123456789")
 
 // This is the accent under the Greek ᾳ. Unicode folds it to a letter, which would make ᾳ match αι.
 const iota_below: Char = '\u{345}'
+
+// Returns a cell as a person sees it: with no invisible characters, one plain space between words
+// and none at the ends, plain apostrophes and hyphens, and one way to write each accent. The files'
+// headings, numbers and dates go through this too.
+pub fn as_seen(cell: Str) -> Text {
+  // This is only for speed.
+  if cell.bytes.is_ascii() and not cell.contains("  ") { return unicode.trim(cell) }
+
+  var seen = ""
+  for c in cell.chars {
+    if c.is_unsafe_to_print() {
+      seen.push_char(c)  // It's kept so that `inputs` can refuse the name.
+    } else if c.is_space() {
+      if not seen.ends_with(" ") { seen.push(' ') }
+    } else if not unicode.is_default_ignorable(c) {
+      seen.push_char(plain_mark(c))
+    }
+  }
+
+  unicode.nfc(unicode.trim(seen))
+}
+
+// Phones and word processors put these marks in place of a typed ' or -, so one name turns up with
+// either. Other look-alikes, such as a Cyrillic А, a backtick or an em dash, are left alone on
+// purpose. They may be what tells two names apart, and merging those would pack the wrong product.
+table plain_mark(c: Char) -> Char {
+  '\u{2018}' or '\u{2019}'               => '\''
+  '\u{2010}' or '\u{2011}' or '\u{2013}' => '-'
+  else                                   => c
+}
 
 // Returns a key that two names share if they differ only by capitals, letter for letter.
 pub fn caseless(name: Str) -> Text {

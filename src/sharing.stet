@@ -12,23 +12,14 @@ import ./fairness
 import ./order { NameRanks }
 import ./plans { Lot, Plan, Refill }
 import ./slots { Slot }
+import ./supply { Supply }
 import ./totes { Tote }
 
-// These limits keep the product of the two in an i128. Each is enough for over 250 million of the
-// largest slots in one machine.
-pub type Items = i128 where 0 <= it <= 1 << 58
-pub type Sales = i128 where 0 < it <= 1 << 68
+// `at` is the slot's index in `Plan.refills`.
+data SlotSupply { at: Size, supply: Supply }
 
-// The items in a machine or in one slot, and how fast they sell. Days of supply are the one divided
-// by the other, which is kept as a fraction so that equal supplies compare as equal.
-data Supply {
-  items: Items,
-  daily_millionths: Sales,
-  at: Size,  // The index in `Plan.refills` of the slot, or of a machine's first slot.
-}
-
-// One machine's slots for one product.
-type Machine { supply: Supply, open_slots: Heap<Supply>, rank: Int }
+// One machine's slots for one product. `first_slot` is an index into `Plan.refills`.
+type Machine { first_slot: Size, supply: Supply, open_slots: Heap<SlotSupply>, rank: Int }
 
 // Each product's lots that have items left, oldest first.
 type Stock = Map<Text, List<Size>>
@@ -45,11 +36,11 @@ fn turn_of(plan: Plan, product: Str) -> Turn {
 // The shorter supply goes first. In a tie it's the faster seller, whose days of supply one more
 // item changes the least, and then the earlier name.
 fn is_ahead(a: Supply, a_rank: Int, b: Supply, b_rank: Int) -> Bool {
-  (a.items * b.daily_millionths, b.daily_millionths, a_rank)
-    < (b.items * a.daily_millionths, a.daily_millionths, b_rank)
+  if b.outlasts(a) { return true }
+  not a.outlasts(b) and (b.daily_millionths, a_rank) < (a.daily_millionths, b_rank)
 }
 
-fn goes_first(a: Supply, b: Supply) -> Bool { is_ahead(a, a.at, b, b.at) }
+fn goes_first(a: SlotSupply, b: SlotSupply) -> Bool { is_ahead(a.supply, a.at, b.supply, b.at) }
 
 fn is_served_first(a: Machine, b: Machine) -> Bool { is_ahead(a.supply, a.rank, b.supply, b.rank) }
 
@@ -243,7 +234,7 @@ fn machines_for(
   for _, machine_slots in groups {
     invariant every at in 0..plan.refills.size {
       if sells(plan, at, turn) and not _rest.has(names_of(plan.refills[at].slot)) {
-        any machine in machines { owns(plan, machine.supply.at, at) }
+        any machine in machines { owns(plan, machine.first_slot, at) }
       }
     }
 
@@ -292,62 +283,62 @@ fn slots_by_machine(
 
 fn Machine.new(plan: Plan, turn: ProofOnly<Turn>, machine_slots: [Size], rank: Int) -> Machine {
   proved require are_machine_slots(plan, turn, machine_slots)
-  claim is_current(plan, result, turn) and result.supply.at == machine_slots[0]
+  claim is_current(plan, result, turn) and result.first_slot == machine_slots[0]
 
   supplies = machine_slots.map(at => slot_supply(plan.refills, at))
   proof supplies_add_up(plan.refills, plan.refills[machine_slots[0]].slot, supplies)
-  open = supplies.filter(supply => plan.refills[supply.at].has_room())
-  prove open.all_distinct(supply => supply.at)
+  open = supplies.filter(slot => plan.refills[slot.at].has_room())
+  prove open.all_distinct(slot => slot.at)
   prove are_open_slots(plan, machine_slots[0], open)
   spec unordered = open
   open_slots = Heap.of(open, goes_first)
   proof open_slots_are_reordered(plan, machine_slots[0], unordered, open_slots.items())
   Machine {
+    first_slot: machine_slots[0],
     supply: Supply {
-      items: supplies.sum(supply => supply.items),
-      daily_millionths: supplies.sum(supply => supply.daily_millionths),
-      at: machine_slots[0],
+      items: supplies.sum(slot => slot.supply.items),
+      daily_millionths: supplies.sum(slot => slot.supply.daily_millionths),
     },
     open_slots,
     rank,
   }
 }
 
-fn slot_supply(refills: [Refill], at: Size) -> Supply {
-  Supply { items: refills[at].filled, daily_millionths: refills[at].slot.daily_sales.units, at }
+fn slot_supply(refills: [Refill], at: Size) -> SlotSupply {
+  SlotSupply { at, supply: Supply.of(refills[at]) }
 }
 
 // Packs one item for the open slot with the shortest wait. Returns false if the machine can take no
 // more: what's too old for that slot is too old for the others, and they have the same tote.
 fn Machine.serve(edit self, edit plan: Plan, turn: ProofOnly<Turn>, edit stock: Stock) -> Bool {
   proved require is_current(plan, self, turn) and is_stock(plan, stock)
-  proved require keeps_rules(plan) and is_next(plan, @supply.at)
-  claim keeps_rules(plan) and @supply.at == old @supply.at
+  proved require keeps_rules(plan) and is_next(plan, @first_slot)
+  claim keeps_rules(plan) and @first_slot == old @first_slot
   claim is_stock(plan, stock)
   claim if result {
-    is_current(plan, self, turn) and changes_only(old plan, plan, @supply.at)
+    is_current(plan, self, turn) and changes_only(old plan, plan, @first_slot)
   } else {
-    identical(plan, old plan) and is_finished(plan, @supply.at)
+    identical(plan, old plan) and is_finished(plan, @first_slot)
   }
 
   first = @open_slots.pop(goes_first) else return false
   at = first.at
   spec rest = @open_slots.items()
-  proof open_slots_are_reordered(plan, @supply.at, (old @open_slots).items(), rest + [first])
+  proof open_slots_are_reordered(plan, @first_slot, (old @open_slots).items(), rest + [first])
   lot = pack_oldest(edit plan, at, edit stock) else {
     proof fairness.peers_are_done(plan, at)
     return false
   }
 
-  proof item_keeps_rules(old plan, plan, @supply.at, at, lot)
+  proof item_keeps_rules(old plan, plan, @first_slot, at, lot)
   @supply.items += 1
   if plan.refills[at].has_room() {
-    supply = slot_supply(plan.refills, at)
-    @open_slots.push(supply, goes_first)
+    refilled = slot_supply(plan.refills, at)
+    @open_slots.push(refilled, goes_first)
     prove is_heap(@open_slots.items(), goes_first)
-    prove are_open_slots(plan, @supply.at, rest + [supply])
+    prove are_open_slots(plan, @first_slot, rest + [refilled])
   } else {
-    prove are_open_slots(plan, @supply.at, rest)
+    prove are_open_slots(plan, @first_slot, rest)
   }
 
   true

@@ -4,11 +4,8 @@ part proofs/spares
 import time { Date }
 import ./fairness
 import ./plans { Batch, Plan, Refill }
-import ./sharing { Items, Sales }
 import ./slots { Slot }
-
-// A machine's days of supply of one product, as a fraction.
-data Supply { items: Items, daily_millionths: Sales }
+import ./supply { Supply }
 
 // Where a packed item went: to a slot with no sales, or to a machine that ends up with this supply.
 type Holder = sample | machine(Supply)
@@ -48,14 +45,14 @@ pub fn passed_over(plan: Plan) -> List<Bool> {
 // Says whether this holder, even without one item, is better off than a machine with `other`.
 fn Holder.can_spare(self, other: Supply) -> Bool {
   :machine(own) = self else return true
-  (own.items - 1) * other.daily_millionths > other.items * own.daily_millionths
+  own.outlasts(other, spared: 1)
 }
 
 // Says whether this holder would be better off than `rival`, if each gave up an item.
 fn Holder.spares_more(self, rival: Holder) -> Bool {
   :machine(other) = rival else return false
   :machine(own) = self else return true
-  (own.items - 1) * other.daily_millionths > (other.items - 1) * own.daily_millionths
+  own.outlasts(other, spared: 1, other_spared: 1)
 }
 
 // Returns the holder of each refill's items.
@@ -78,7 +75,7 @@ fn holders_of(refills: [Refill]) -> List<Holder> {
       supply.items += refill.filled
       supply.daily_millionths += slot.daily_sales.units
     } else {
-      supplies[key] = Supply { items: refill.filled, daily_millionths: slot.daily_sales.units }
+      supplies[key] = Supply.of(refill)
     }
   }
 

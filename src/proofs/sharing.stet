@@ -79,29 +79,29 @@ spec fn is_open(plan: Plan, home: Int, at: Int) -> Bool {
 }
 
 // Says whether `open` has the supply of each of a machine's slots that have room, once.
-spec fn are_open_slots(plan: Plan, home: Int, open: [Supply]) -> Bool {
-  open.all_distinct(supply => supply.at)
+spec fn are_open_slots(plan: Plan, home: Int, open: [SlotSupply]) -> Bool {
+  open.all_distinct(slot => slot.at)
     and (every at in 0..plan.refills.size {
       if is_open(plan, home, at) {
-        any supply in open { supply.at == at }
+        any slot in open { slot.at == at }
       }
     })
-    and every supply in open {
-      is_open(plan, home, supply.at)
-        and supply.items == plan.refills[supply.at].filled
-        and supply.daily_millionths == plan.refills[supply.at].slot.daily_sales.units
+    and every slot in open {
+      is_open(plan, home, slot.at)
+        and slot.supply.items == plan.refills[slot.at].filled
+        and slot.supply.daily_millionths == plan.refills[slot.at].slot.daily_sales.units
     }
 }
 
 // Says whether all that `machine` holds is true of the plan.
 spec fn is_current(plan: Plan, machine: Machine, turn: Turn) -> Bool {
-  sells(plan, machine.supply.at, turn)
+  sells(plan, machine.first_slot, turn)
     and machine.supply.items
-      == fairness.machine_items(plan.refills, plan.refills[machine.supply.at].slot)
+      == fairness.machine_items(plan.refills, plan.refills[machine.first_slot].slot)
     and machine.supply.daily_millionths
-      == fairness.machine_sales(plan.refills, plan.refills[machine.supply.at].slot)
+      == fairness.machine_sales(plan.refills, plan.refills[machine.first_slot].slot)
     and is_heap(machine.open_slots.items(), goes_first)
-    and are_open_slots(plan, machine.supply.at, machine.open_slots.items())
+    and are_open_slots(plan, machine.first_slot, machine.open_slots.items())
 }
 
 spec fn is_finished(plan: Plan, home: Int) -> Bool {
@@ -120,7 +120,7 @@ spec fn changes_only(before: Plan, after: Plan, home: Int) -> Bool {
 }
 
 spec fn name_of(plan: Plan, machine: Machine) -> ([u8], [u8]) {
-  refill = plan.refills.get(machine.supply.at) else return ([], [])
+  refill = plan.refills.get(machine.first_slot) else return ([], [])
   (refill.slot.machine.bytes, refill.slot.product.bytes)
 }
 
@@ -130,7 +130,7 @@ spec fn is_queue(plan: Plan, machines: [Machine], turn: Turn) -> Bool {
     and machines.all_distinct(machine => name_of(plan, machine))
     and every at in 0..plan.refills.size {
       if sells(plan, at, turn) and not fairness.is_done(plan, at) {
-        any machine in machines { owns(plan, machine.supply.at, at) }
+        any machine in machines { owns(plan, machine.first_slot, at) }
       }
     }
 }
@@ -175,7 +175,7 @@ proof fn stock_stays_listed(
   claim is_stock_of(after, product, now)
 }
 
-proof fn open_slots_are_reordered(plan: Plan, home: Int, was: [Supply], now: [Supply]) {
+proof fn open_slots_are_reordered(plan: Plan, home: Int, was: [SlotSupply], now: [SlotSupply]) {
   require are_open_slots(plan, home, was) and is_permutation(now, was)
   claim are_open_slots(plan, home, now)
 }
@@ -187,10 +187,10 @@ proof fn queue_is_reordered(plan: Plan, was: [Machine], now: [Machine], turn: Tu
 
 proof fn others_stay_current(before: Plan, after: Plan, home: Int, machine: Machine, turn: Turn) {
   require changes_only(before, after, home)
-  require is_current(before, machine, turn) and not owns(before, home, machine.supply.at)
+  require is_current(before, machine, turn) and not owns(before, home, machine.first_slot)
   claim is_current(after, machine, turn)
 
-  slot = before.refills[machine.supply.at].slot
+  slot = before.refills[machine.first_slot].slot
   prove fairness.machine_items(after.refills, slot) == fairness.machine_items(before.refills, slot)
   prove fairness.machine_sales(after.refills, slot) == fairness.machine_sales(before.refills, slot)
 }
@@ -203,17 +203,17 @@ proof fn machine_returns(
   now: Machine,
   turn: Turn,
 ) {
-  require is_queue(before, rest + [was], turn) and changes_only(before, after, was.supply.at)
-  require is_current(after, now, turn) and now.supply.at == was.supply.at
+  require is_queue(before, rest + [was], turn) and changes_only(before, after, was.first_slot)
+  require is_current(after, now, turn) and now.first_slot == was.first_slot
   claim is_queue(after, rest + [now], turn)
 
   prove every machine in rest { is_current(after, machine, turn) } by {
-    others_stay_current(before, after, was.supply.at, machine, turn)
+    others_stay_current(before, after, was.first_slot, machine, turn)
   }
 }
 
 proof fn machine_leaves(plan: Plan, rest: [Machine], machine: Machine, turn: Turn) {
-  require is_queue(plan, rest + [machine], turn) and is_finished(plan, machine.supply.at)
+  require is_queue(plan, rest + [machine], turn) and is_finished(plan, machine.first_slot)
   claim is_queue(plan, rest, turn)
 }
 
@@ -228,55 +228,55 @@ proof fn first_is_next(plan: Plan, queue: [Machine], first: Machine, turn: Turn)
   require is_queue(plan, queue, turn)
     and is_current(plan, first, turn)
     and is_minimum(first, queue, is_served_first)
-  claim is_next(plan, first.supply.at)
+  claim is_next(plan, first.first_slot)
 
-  home = plan.refills[first.supply.at].slot
+  home = plan.refills[first.first_slot].slot
   prove every at, other in plan.refills {
     if turn_of(plan, other.slot.product) == turn and not fairness.is_done(plan, at) {
       fairness.has_no_more(plan.refills, home, 0, other.slot)
     }
   } by {
-    if queue.first_where(machine => owns(plan, machine.supply.at, at)) is some(machine) {
-      fairness.peers_share_totals(plan.refills, plan.refills[machine.supply.at].slot, other.slot)
+    if queue.first_where(machine => owns(plan, machine.first_slot, at)) is some(machine) {
+      fairness.peers_share_totals(plan.refills, plan.refills[machine.first_slot].slot, other.slot)
     }
   }
 
   prove every at in 0..plan.refills.size {
-    if owns(plan, first.supply.at, at) { fairness.is_neediest(plan, at) }
+    if owns(plan, first.first_slot, at) { fairness.is_neediest(plan, at) }
   } by {
     fairness.peers_share_totals(plan.refills, home, plan.refills[at].slot)
   }
 }
 
 // Adding up the supplies of a machine's slots gives its totals.
-proof fn supplies_add_up(refills: [Refill], slot: Slot, supplies: [Supply]) {
+proof fn supplies_add_up(refills: [Refill], first: Slot, supplies: [SlotSupply]) {
   require every later in 0..supplies.size {
     every earlier in 0..later { supplies[earlier].at < supplies[later].at }
   }
 
-  require every supply in supplies {
-    supply.at < refills.size
-      and fairness.are_peers(slot, refills[supply.at].slot)
-      and supply.items == refills[supply.at].filled
-      and supply.daily_millionths == refills[supply.at].slot.daily_sales.units
+  require every slot in supplies {
+    slot.at < refills.size
+      and fairness.are_peers(first, refills[slot.at].slot)
+      and slot.supply.items == refills[slot.at].filled
+      and slot.supply.daily_millionths == refills[slot.at].slot.daily_sales.units
   }
 
   require every at, refill in refills {
-    if fairness.are_peers(slot, refill.slot) {
-      any supply in supplies { supply.at == at }
+    if fairness.are_peers(first, refill.slot) {
+      any slot in supplies { slot.at == at }
     }
   }
 
   decreases refills.size
-  claim supplies.sum(supply => supply.items) == fairness.machine_items(refills, slot)
-  claim supplies.sum(supply => supply.daily_millionths) == fairness.machine_sales(refills, slot)
+  claim supplies.sum(slot => slot.supply.items) == fairness.machine_items(refills, first)
+  claim supplies.sum(slot => slot.supply.daily_millionths) == fairness.machine_sales(refills, first)
 
   if refills.size > 0 {
     last = refills.size - 1
-    if fairness.are_peers(slot, refills[last].slot) {
-      supplies_add_up(refills[..last], slot, supplies[..supplies.size - 1])
+    if fairness.are_peers(first, refills[last].slot) {
+      supplies_add_up(refills[..last], first, supplies[..supplies.size - 1])
     } else {
-      supplies_add_up(refills[..last], slot, supplies)
+      supplies_add_up(refills[..last], first, supplies)
     }
   }
 }

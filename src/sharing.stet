@@ -18,8 +18,9 @@ import ./totes { Tote }
 // `at` is the slot's index in `Plan.refills`.
 data SlotSupply { at: Size, supply: Supply }
 
-// One machine's slots for one product. `first_slot` is an index into `Plan.refills`.
-type Machine { first_slot: Size, supply: Supply, open_slots: Heap<SlotSupply>, rank: Int }
+// One machine's slots that sell one product, which count toward the same days of supply.
+// `first_slot` is an index into `Plan.refills`, and `rank` is the group's place by name.
+type Group { first_slot: Size, supply: Supply, open_slots: Heap<SlotSupply>, rank: Int }
 
 // Each product's lots that have items left, oldest first.
 type Stock = Map<Text, List<Size>>
@@ -42,7 +43,7 @@ fn is_ahead(a: Supply, a_rank: Int, b: Supply, b_rank: Int) -> Bool {
 
 fn goes_first(a: SlotSupply, b: SlotSupply) -> Bool { is_ahead(a.supply, a.at, b.supply, b.at) }
 
-fn is_served_first(a: Machine, b: Machine) -> Bool { is_ahead(a.supply, a.rank, b.supply, b.rank) }
+fn is_served_first(a: Group, b: Group) -> Bool { is_ahead(a.supply, a.rank, b.supply, b.rank) }
 
 // Returns the plan for a delivery, with its refills in order of machine and slot.
 pub fn share(
@@ -136,8 +137,8 @@ fn share_in_order(all_slots: [Slot], take lots: List<Lot>, delivery: Date, tote:
           and _rest.has(turn_of(start, start.refills[at].slot.product))
     }
 
-    machines = machines_for(plan, proof_only(turn), turn_slots, ranks)
-    share_turn(edit plan, proof_only(turn), machines, edit stock)
+    groups = groups_for(plan, proof_only(turn), turn_slots, ranks)
+    share_turn(edit plan, proof_only(turn), groups, edit stock)
   }
 
   plan
@@ -150,54 +151,49 @@ fn slots_by_turn(plan: Plan) -> Map<Turn, List<Size>> {
     if refill.slot.sells() { result.has(turn_of(plan, refill.slot.product)) }
   }
 
-  var groups = Map<Turn, List<Size>>()
+  var found = Map<Turn, List<Size>>()
   for at, refill in plan.refills {
-    invariant every turn, list in groups {
+    invariant every turn, list in found {
       is_rising(list) and every index in list { index < at and sells(plan, index, turn) }
     }
 
     invariant every index in 0..at {
       slot = plan.refills[index].slot
       if slot.sells() {
-        groups.get(turn_of(plan, slot.product)) is some(list) and list.has(index)
+        found.get(turn_of(plan, slot.product)) is some(list) and list.has(index)
       }
     }
 
     if refill.slot.sells() {
-      groups.get_or_insert(turn_of(plan, refill.slot.product), []).push(at)
+      found.get_or_insert(turn_of(plan, refill.slot.product), []).push(at)
     }
   }
 
-  groups
+  found
 }
 
 fn lots_by_product(plan: Plan) -> Stock {
   proved require plan.lots.sorted((a, b) => a.expires < b.expires)
   claim is_stock(plan, result)
 
-  var groups = Map<Text, List<Size>>()
+  var found = Map<Text, List<Size>>()
   for at, lot in plan.lots {
-    if plan.left[at] > 0 { groups.get_or_insert(lot.product, []).push(at) }
+    if plan.left[at] > 0 { found.get_or_insert(lot.product, []).push(at) }
   }
 
-  groups
+  found
 }
 
-// Serves the machines of one turn until none of them can take any more.
-fn share_turn(
-  edit plan: Plan,
-  turn: ProofOnly<Turn>,
-  take machines: List<Machine>,
-  edit stock: Stock,
-) {
-  proved require is_queue(plan, machines, turn) and is_stock(plan, stock) and keeps_rules(plan)
+// Serves the groups of one turn until none of them can take any more.
+fn share_turn(edit plan: Plan, turn: ProofOnly<Turn>, take groups: List<Group>, edit stock: Stock) {
+  proved require is_queue(plan, groups, turn) and is_stock(plan, stock) and keeps_rules(plan)
   claim plans.is_same_route(old plan, plan) and keeps_rules(plan) and stays_done(old plan, plan)
   claim is_stock(plan, stock)
   claim every at in 0..plan.refills.size {
     if sells(plan, at, turn) { fairness.is_done(plan, at) }
   }
 
-  var waiting = Heap.of(machines, is_served_first)
+  var waiting = Heap.of(groups, is_served_first)
   loop {
     // The rules hold after every item, and not just at the end.
     invariant plans.is_same_route(old plan, plan)
@@ -207,94 +203,93 @@ fn share_turn(
     invariant is_stock(plan, stock)
 
     spec (before, queue) = (plan, waiting.items())
-    var machine = waiting.pop(is_served_first) else return
-    spec (first, rest) = (machine, waiting.items())
+    var group = waiting.pop(is_served_first) else return
+    spec (first, rest) = (group, waiting.items())
     proof queue_is_reordered(plan, queue, rest + [first], turn)
     proof first_is_next(plan, queue, first, turn)
-    if machine.serve(edit plan, turn, edit stock) {
-      proof machine_returns(before, plan, rest, first, machine, turn)
-      waiting.push(machine, is_served_first)
+    if group.serve(edit plan, turn, edit stock) {
+      proof group_returns(before, plan, rest, first, group, turn)
+      waiting.push(group, is_served_first)
     } else {
-      proof machine_leaves(plan, rest, first, turn)
+      proof group_leaves(plan, rest, first, turn)
     }
   }
 }
 
-fn machines_for(
+fn groups_for(
   plan: Plan,
   turn: ProofOnly<Turn>,
   turn_slots: [Size],
   ranks: NameRanks,
-) -> List<Machine> {
+) -> List<Group> {
   proved require are_slots_of(plan, turn, turn_slots)
   claim is_queue(plan, result, turn)
 
-  groups = slots_by_machine(plan, turn, turn_slots)
-  var machines = List<Machine>()
-  for _, machine_slots in groups {
+  by_group = slots_by_group(plan, turn, turn_slots)
+  var groups = List<Group>()
+  for _, group_slots in by_group {
     invariant every at in 0..plan.refills.size {
-      if sells(plan, at, turn) and not _rest.has(names_of(plan.refills[at].slot)) {
-        any machine in machines { owns(plan, machine.first_slot, at) }
+      if sells(plan, at, turn) and not _rest.has(group_key(plan.refills[at].slot)) {
+        any group in groups { owns(plan, group.first_slot, at) }
       }
     }
 
-    rank = ranks.of(plan.refills[machine_slots[0]].slot)
-    machines.push(Machine.new(plan, turn, machine_slots, rank))
+    rank = ranks.of(plan.refills[group_slots[0]].slot)
+    groups.push(Group.new(plan, turn, group_slots, rank))
   }
 
-  machines
+  groups
 }
 
-fn names_of(slot: Slot) -> (Text, Text) { (slot.machine, slot.product) }
+fn group_key(slot: Slot) -> (Text, Text) { (slot.machine, slot.product) }
 
-// Groups the slots by their machine and their product.
-fn slots_by_machine(
+fn slots_by_group(
   plan: Plan,
   turn: ProofOnly<Turn>,
   turn_slots: [Size],
 ) -> Map<(Text, Text), List<Size>> {
   proved require are_slots_of(plan, turn, turn_slots)
   claim every key, list in result {
-    are_machine_slots(plan, turn, list) and names_of(plan.refills[list[0]].slot) == key
+    are_group_slots(plan, turn, list) and group_key(plan.refills[list[0]].slot) == key
   }
 
-  claim every at in turn_slots { result.has(names_of(plan.refills[at].slot)) }
+  claim every at in turn_slots { result.has(group_key(plan.refills[at].slot)) }
 
-  var groups = Map<(Text, Text), List<Size>>()
+  var found = Map<(Text, Text), List<Size>>()
   for done, at in turn_slots {
-    invariant every key, list in groups {
+    invariant every key, list in found {
       list.size > 0 and is_rising(list) and every index in list {
         sells(plan, index, turn)
-          and names_of(plan.refills[index].slot) == key
+          and group_key(plan.refills[index].slot) == key
           and index <= turn_slots[done - 1]
       }
     }
 
-    invariant done > 0 or groups.is_empty()
+    invariant done > 0 or found.is_empty()
     invariant every index in turn_slots[..done] {
-      groups.get(names_of(plan.refills[index].slot)) is some(list) and list.has(index)
+      found.get(group_key(plan.refills[index].slot)) is some(list) and list.has(index)
     }
 
-    groups.get_or_insert(names_of(plan.refills[at].slot), []).push(at)
+    found.get_or_insert(group_key(plan.refills[at].slot), []).push(at)
   }
 
-  groups
+  found
 }
 
-fn Machine.new(plan: Plan, turn: ProofOnly<Turn>, machine_slots: [Size], rank: Int) -> Machine {
-  proved require are_machine_slots(plan, turn, machine_slots)
-  claim is_current(plan, result, turn) and result.first_slot == machine_slots[0]
+fn Group.new(plan: Plan, turn: ProofOnly<Turn>, group_slots: [Size], rank: Int) -> Group {
+  proved require are_group_slots(plan, turn, group_slots)
+  claim is_current(plan, result, turn) and result.first_slot == group_slots[0]
 
-  supplies = machine_slots.map(at => slot_supply(plan.refills, at))
-  proof supplies_add_up(plan.refills, plan.refills[machine_slots[0]].slot, supplies)
+  supplies = group_slots.map(at => slot_supply(plan.refills, at))
+  proof supplies_add_up(plan.refills, plan.refills[group_slots[0]].slot, supplies)
   open = supplies.filter(slot => plan.refills[slot.at].has_room())
   prove open.all_distinct(slot => slot.at)
-  prove are_open_slots(plan, machine_slots[0], open)
+  prove are_open_slots(plan, group_slots[0], open)
   spec unordered = open
   open_slots = Heap.of(open, goes_first)
-  proof open_slots_are_reordered(plan, machine_slots[0], unordered, open_slots.items())
-  Machine {
-    first_slot: machine_slots[0],
+  proof open_slots_are_reordered(plan, group_slots[0], unordered, open_slots.items())
+  Group {
+    first_slot: group_slots[0],
     supply: Supply {
       items: supplies.sum(slot => slot.supply.items),
       daily_millionths: supplies.sum(slot => slot.supply.daily_millionths),
@@ -308,9 +303,9 @@ fn slot_supply(refills: [Refill], at: Size) -> SlotSupply {
   SlotSupply { at, supply: Supply.of(refills[at]) }
 }
 
-// Packs one item for the open slot with the shortest wait. Returns false if the machine can take no
+// Packs one item for the open slot with the shortest wait. Returns false if the group can take no
 // more: what's too old for that slot is too old for the others, and they have the same tote.
-fn Machine.serve(edit self, edit plan: Plan, turn: ProofOnly<Turn>, edit stock: Stock) -> Bool {
+fn Group.serve(edit self, edit plan: Plan, turn: ProofOnly<Turn>, edit stock: Stock) -> Bool {
   proved require is_current(plan, self, turn) and is_stock(plan, stock)
   proved require keeps_rules(plan) and is_next(plan, @first_slot)
   claim keeps_rules(plan) and @first_slot == old @first_slot

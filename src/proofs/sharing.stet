@@ -56,8 +56,8 @@ spec fn is_oldest_first(plan: Plan, lots: [Size]) -> Bool {
   }
 }
 
-// Says whether `list` has each of one machine's slots that sell one product, once.
-spec fn are_machine_slots(plan: Plan, turn: Turn, list: [Size]) -> Bool {
+// Says whether `list` has each of one group's slots, once.
+spec fn are_group_slots(plan: Plan, turn: Turn, list: [Size]) -> Bool {
   list.size > 0
     and is_rising(list)
     and sells(plan, list[0], turn)
@@ -67,7 +67,7 @@ spec fn are_machine_slots(plan: Plan, turn: Turn, list: [Size]) -> Bool {
     }
 }
 
-// Says whether the slot `at` counts toward the supply of the machine that has the slot `home`.
+// Says whether the slot `at` is in the same group as the slot `home`.
 spec fn owns(plan: Plan, home: Int, at: Int) -> Bool {
   0 <= at < plan.refills.size
     and 0 <= home < plan.refills.size
@@ -78,7 +78,7 @@ spec fn is_open(plan: Plan, home: Int, at: Int) -> Bool {
   owns(plan, home, at) and plan.refills[at].filled < plan.refills[at].slot.capacity
 }
 
-// Says whether `open` has the supply of each of a machine's slots that have room, once.
+// Says whether `open` has the supply of each of a group's slots that have room, once.
 spec fn are_open_slots(plan: Plan, home: Int, open: [SlotSupply]) -> Bool {
   open.all_distinct(slot => slot.at)
     and (every at in 0..plan.refills.size {
@@ -93,15 +93,15 @@ spec fn are_open_slots(plan: Plan, home: Int, open: [SlotSupply]) -> Bool {
     }
 }
 
-// Says whether all that `machine` holds is true of the plan.
-spec fn is_current(plan: Plan, machine: Machine, turn: Turn) -> Bool {
-  sells(plan, machine.first_slot, turn)
-    and machine.supply.items
-      == fairness.machine_items(plan.refills, plan.refills[machine.first_slot].slot)
-    and machine.supply.daily_millionths
-      == fairness.machine_sales(plan.refills, plan.refills[machine.first_slot].slot)
-    and is_heap(machine.open_slots.items(), goes_first)
-    and are_open_slots(plan, machine.first_slot, machine.open_slots.items())
+// Says whether all that `group` holds is true of the plan.
+spec fn is_current(plan: Plan, group: Group, turn: Turn) -> Bool {
+  sells(plan, group.first_slot, turn)
+    and group.supply.items
+      == fairness.machine_items(plan.refills, plan.refills[group.first_slot].slot)
+    and group.supply.daily_millionths
+      == fairness.machine_sales(plan.refills, plan.refills[group.first_slot].slot)
+    and is_heap(group.open_slots.items(), goes_first)
+    and are_open_slots(plan, group.first_slot, group.open_slots.items())
 }
 
 spec fn is_finished(plan: Plan, home: Int) -> Bool {
@@ -110,7 +110,7 @@ spec fn is_finished(plan: Plan, home: Int) -> Bool {
   }
 }
 
-// Says whether only one machine's slots were added to.
+// Says whether only one group's slots were added to.
 spec fn changes_only(before: Plan, after: Plan, home: Int) -> Bool {
   plans.is_same_route(before, after)
     and stays_done(before, after)
@@ -119,18 +119,18 @@ spec fn changes_only(before: Plan, after: Plan, home: Int) -> Bool {
     }
 }
 
-spec fn name_of(plan: Plan, machine: Machine) -> ([u8], [u8]) {
-  refill = plan.refills.get(machine.first_slot) else return ([], [])
+spec fn name_of(plan: Plan, group: Group) -> ([u8], [u8]) {
+  refill = plan.refills.get(group.first_slot) else return ([], [])
   (refill.slot.machine.bytes, refill.slot.product.bytes)
 }
 
-// Says whether `machines` has, once, each machine that could still take an item in this turn.
-spec fn is_queue(plan: Plan, machines: [Machine], turn: Turn) -> Bool {
-  (every machine in machines { is_current(plan, machine, turn) })
-    and machines.all_distinct(machine => name_of(plan, machine))
+// Says whether `groups` has, once, each group that could still take an item in this turn.
+spec fn is_queue(plan: Plan, groups: [Group], turn: Turn) -> Bool {
+  (every group in groups { is_current(plan, group, turn) })
+    and groups.all_distinct(group => name_of(plan, group))
     and every at in 0..plan.refills.size {
       if sells(plan, at, turn) and not fairness.is_done(plan, at) {
-        any machine in machines { owns(plan, machine.first_slot, at) }
+        any group in groups { owns(plan, group.first_slot, at) }
       }
     }
 }
@@ -180,51 +180,51 @@ proof fn open_slots_are_reordered(plan: Plan, home: Int, was: [SlotSupply], now:
   claim are_open_slots(plan, home, now)
 }
 
-proof fn queue_is_reordered(plan: Plan, was: [Machine], now: [Machine], turn: Turn) {
+proof fn queue_is_reordered(plan: Plan, was: [Group], now: [Group], turn: Turn) {
   require is_queue(plan, was, turn) and is_permutation(now, was)
   claim is_queue(plan, now, turn)
 }
 
-proof fn others_stay_current(before: Plan, after: Plan, home: Int, machine: Machine, turn: Turn) {
+proof fn others_stay_current(before: Plan, after: Plan, home: Int, group: Group, turn: Turn) {
   require changes_only(before, after, home)
-  require is_current(before, machine, turn) and not owns(before, home, machine.first_slot)
-  claim is_current(after, machine, turn)
+  require is_current(before, group, turn) and not owns(before, home, group.first_slot)
+  claim is_current(after, group, turn)
 
-  slot = before.refills[machine.first_slot].slot
+  slot = before.refills[group.first_slot].slot
   prove fairness.machine_items(after.refills, slot) == fairness.machine_items(before.refills, slot)
   prove fairness.machine_sales(after.refills, slot) == fairness.machine_sales(before.refills, slot)
 }
 
-proof fn machine_returns(
+proof fn group_returns(
   before: Plan,
   after: Plan,
-  rest: [Machine],
-  was: Machine,
-  now: Machine,
+  rest: [Group],
+  was: Group,
+  now: Group,
   turn: Turn,
 ) {
   require is_queue(before, rest + [was], turn) and changes_only(before, after, was.first_slot)
   require is_current(after, now, turn) and now.first_slot == was.first_slot
   claim is_queue(after, rest + [now], turn)
 
-  prove every machine in rest { is_current(after, machine, turn) } by {
-    others_stay_current(before, after, was.first_slot, machine, turn)
+  prove every group in rest { is_current(after, group, turn) } by {
+    others_stay_current(before, after, was.first_slot, group, turn)
   }
 }
 
-proof fn machine_leaves(plan: Plan, rest: [Machine], machine: Machine, turn: Turn) {
-  require is_queue(plan, rest + [machine], turn) and is_finished(plan, machine.first_slot)
+proof fn group_leaves(plan: Plan, rest: [Group], group: Group, turn: Turn) {
+  require is_queue(plan, rest + [group], turn) and is_finished(plan, group.first_slot)
   claim is_queue(plan, rest, turn)
 }
 
-// Says whether the machine that has the slot `home` is the one to serve, whichever slot it uses.
+// Says whether the group that has the slot `home` is the one to serve, whichever slot it uses.
 spec fn is_next(plan: Plan, home: Int) -> Bool {
   every at in 0..plan.refills.size {
     if owns(plan, home, at) { fairness.is_neediest(plan, at) }
   }
 }
 
-proof fn first_is_next(plan: Plan, queue: [Machine], first: Machine, turn: Turn) {
+proof fn first_is_next(plan: Plan, queue: [Group], first: Group, turn: Turn) {
   require is_queue(plan, queue, turn)
     and is_current(plan, first, turn)
     and is_minimum(first, queue, is_served_first)
@@ -236,8 +236,8 @@ proof fn first_is_next(plan: Plan, queue: [Machine], first: Machine, turn: Turn)
       fairness.has_no_more(plan.refills, home, 0, other.slot)
     }
   } by {
-    if queue.first_where(machine => owns(plan, machine.first_slot, at)) is some(machine) {
-      fairness.peers_share_totals(plan.refills, plan.refills[machine.first_slot].slot, other.slot)
+    if queue.first_where(group => owns(plan, group.first_slot, at)) is some(group) {
+      fairness.peers_share_totals(plan.refills, plan.refills[group.first_slot].slot, other.slot)
     }
   }
 
@@ -248,7 +248,7 @@ proof fn first_is_next(plan: Plan, queue: [Machine], first: Machine, turn: Turn)
   }
 }
 
-// Adding up the supplies of a machine's slots gives its totals.
+// Adding up the supplies of a group's slots gives its totals.
 proof fn supplies_add_up(refills: [Refill], first: Slot, supplies: [SlotSupply]) {
   require every later in 0..supplies.size {
     every earlier in 0..later { supplies[earlier].at < supplies[later].at }
@@ -281,7 +281,7 @@ proof fn supplies_add_up(refills: [Refill], first: Slot, supplies: [SlotSupply])
   }
 }
 
-// Packing the oldest item that suits the neediest machine's emptiest slot breaks no rule.
+// Packing the oldest item that suits the neediest group's emptiest slot breaks no rule.
 proof fn item_keeps_rules(before: Plan, after: Plan, home: Int, at: Int, lot: Int) {
   require plans.adds_one(before, after, at, lot) and owns(before, home, at) and keeps_rules(before)
   require is_next(before, home) and fairness.runs_out_first(before, at)

@@ -61,6 +61,12 @@ pub fn oldest_first(lots: [Lot]) -> List<Lot> {
 // Only the date matters to the sharing. The rest breaks ties.
 fn lot_key(lot: Lot) -> (Date, Text, Int) { (lot.expires, lot.product, lot.quantity) }
 
+pub spec fn is_rising(list: [Size]) -> Bool {
+  every later in 0..list.size {
+    every earlier in 0..later { list[earlier] < list[later] }
+  }
+}
+
 proof fn machines_are_together(sorted: [Slot]) {
   require sorted.sorted((a, b) => slot_key(a) < slot_key(b))
   claim plans.are_together(sorted)

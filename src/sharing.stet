@@ -9,9 +9,10 @@ part proofs/sharing
 
 import time { Date }
 import ./fairness
-import ./order { NameRanks }
+import ./order { NameRanks, is_rising }
 import ./plans { Lot, Plan, Refill }
 import ./slots { Slot }
+import ./stock { Stock, is_stock }
 import ./supply { Supply }
 import ./totes { Tote }
 
@@ -21,9 +22,6 @@ data SlotSupply { at: Size, supply: Supply }
 // One machine's slots that sell one product, which count toward the same days of supply.
 // `first_slot` is an index into `Plan.refills`, and `rank` is the group's place by name.
 type Group { first_slot: Size, supply: Supply, open_slots: Heap<SlotSupply>, rank: Int }
-
-// Each product's lots that have items left, oldest first.
-type Stock = Map<Text, List<Size>>
 
 // Which products are shared out together.
 type Turn = all_products | only(Text)
@@ -125,7 +123,7 @@ fn share_in_order(all_slots: [Slot], take lots: List<Lot>, delivery: Date, tote:
 
   var plan = Plan.new(all_slots, lots, delivery, tote)
   spec start = plan
-  var stock = lots_by_product(plan)
+  var stock = Stock(plan)
   ranks = NameRanks.new(all_slots)
   sellers = slots_by_turn(plan)
   for turn, turn_slots in sellers {
@@ -167,18 +165,6 @@ fn slots_by_turn(plan: Plan) -> Map<Turn, List<Size>> {
     if refill.slot.sells() {
       found.get_or_insert(turn_of(plan, refill.slot.product), []).push(at)
     }
-  }
-
-  found
-}
-
-fn lots_by_product(plan: Plan) -> Stock {
-  proved require plan.lots.sorted((a, b) => a.expires < b.expires)
-  claim is_stock(plan, result)
-
-  var found = Map<Text, List<Size>>()
-  for at, lot in plan.lots {
-    if plan.left[at] > 0 { found.get_or_insert(lot.product, []).push(at) }
   }
 
   found
@@ -320,7 +306,7 @@ fn Group.serve(edit self, edit plan: Plan, turn: ProofOnly<Turn>, edit stock: St
   at = first.at
   spec rest = @open_slots.items()
   proof open_slots_are_reordered(plan, @first_slot, (old @open_slots).items(), rest + [first])
-  lot = pack_oldest(edit plan, at, edit stock) else {
+  lot = stock.pack_oldest(edit plan, at) else {
     proof fairness.peers_are_done(plan, at)
     return false
   }
@@ -339,32 +325,6 @@ fn Group.serve(edit self, edit plan: Plan, turn: ProofOnly<Turn>, edit stock: St
   true
 }
 
-// Packs the oldest item that would stay fresh in the slot `at`, if it fits the tote, and returns
-// its lot.
-fn pack_oldest(edit plan: Plan, at: Size, edit stock: Stock) -> Size? {
-  proved require at < plan.refills.size and is_stock(plan, stock)
-  proved require plan.refills[at].slot.sells() and plan.refills[at].has_room()
-  claim is_stock(plan, stock)
-  claim if result is some(lot) {
-    fairness.is_oldest_for(old plan, at, lot) and plans.adds_one(old plan, plan, at, lot)
-  } else {
-    identical(plan, old plan) and fairness.is_done(plan, at)
-  }
-
-  if not plan.fits_tote(plan.refills[at].slot) { return none }
-  edit in_stock = try stock.get(plan.refills[at].slot.product)
-  spec (product, was) = (plan.refills[at].slot.product, in_stock)
-  prove every lot in in_stock { plan.can_load(at, lot) == fairness.could_take(plan, at, lot) }
-  proof newer_lots_suit_too(plan, at, product, in_stock)
-  prove in_stock.is_partitioned(lot => not plan.can_load(at, lot))
-  too_old = in_stock.partition_point(lot => not plan.can_load(at, lot))
-  oldest = try in_stock.get(too_old)
-  plan.pack(at, oldest)
-  if plan.left[oldest] == 0 { in_stock.remove(too_old) }
-  proof stock_stays_listed(old plan, plan, at, product, was, in_stock, too_old)
-  oldest
-}
-
 // Gives one item to each slot that needs a sample, in the order of the lists.
 fn add_samples(edit plan: Plan) {
   proved require plan.lots.sorted((a, b) => a.expires < b.expires)
@@ -372,14 +332,14 @@ fn add_samples(edit plan: Plan) {
   claim serve_sellers_alike(old plan, plan) and fairness.is_shared_out(plan)
   claim fairness.limits_samples(plan) and fairness.is_sampled_until(plan, plan.refills.size)
 
-  var stock = lots_by_product(plan)
+  var stock = Stock(plan)
   for at in 0..plan.refills.size {
-    if plan.refills[at].slot.needs_sample() { pack_newest(edit plan, at, edit stock) }
+    if plan.refills[at].slot.needs_sample() { give_sample(edit plan, at, edit stock) }
   }
 }
 
-// Packs the newest item for the empty slot `at`, unless it has expired or doesn't fit the tote.
-fn pack_newest(edit plan: Plan, at: Size, edit stock: Stock) {
+// The slot `at` goes without if no item is left in date, or one doesn't fit the tote.
+fn give_sample(edit plan: Plan, at: Size, edit stock: Stock) {
   proved require at < plan.refills.size and fairness.is_new(plan.refills[at].slot)
   proved require is_stock(plan, stock) and fairness.is_shared_out(plan)
   proved require fairness.limits_samples(plan) and fairness.is_sampled_until(plan, at)
@@ -387,13 +347,7 @@ fn pack_newest(edit plan: Plan, at: Size, edit stock: Stock) {
   claim fairness.limits_samples(plan) and fairness.is_sampled_until(plan, at + 1)
   claim is_stock(plan, stock)
 
-  edit in_stock = stock.get(plan.refills[at].slot.product) else return
-  spec (product, was) = (plan.refills[at].slot.product, in_stock)
-  newest = in_stock.last() else return
-  if not plan.can_pack(at, newest) { return }
-  plan.pack(at, newest)
-  if plan.left[newest] == 0 { in_stock.remove(in_stock.size - 1) }
-  proof stock_stays_listed(old plan, plan, at, product, was, in_stock, was.size - 1)
+  newest = stock.pack_newest(edit plan, at) else return
   proof fairness.stays_shared_out(old plan, plan, at, newest)
   proof fairness.samples_stay_due(old plan, plan, at, newest)
 }

@@ -15,12 +15,6 @@ spec fn sells(plan: Plan, at: Int, turn: Turn) -> Bool {
     and turn_of(plan, plan.refills[at].slot.product) == turn
 }
 
-spec fn is_rising(list: [Size]) -> Bool {
-  every later in 0..list.size {
-    every earlier in 0..later { list[earlier] < list[later] }
-  }
-}
-
 // Says whether `list` has each slot that sells in this turn, once.
 spec fn are_slots_of(plan: Plan, turn: Turn, list: [Size]) -> Bool {
   is_rising(list)
@@ -28,32 +22,6 @@ spec fn are_slots_of(plan: Plan, turn: Turn, list: [Size]) -> Bool {
     and every at in 0..plan.refills.size {
       if sells(plan, at, turn) { list.has(at) }
     }
-}
-
-spec fn is_stock(plan: Plan, stock: Stock) -> Bool {
-  (every product, list in stock { is_stock_of(plan, product, list) })
-    and every lot in 0..plan.lots.size {
-      if plan.left[lot] > 0 { stock.has(plan.lots[lot].product) }
-    }
-}
-
-// Says whether `list` has each lot of the product that has items left, once and oldest first.
-spec fn is_stock_of(plan: Plan, product: Str, list: [Size]) -> Bool {
-  is_oldest_first(plan, list)
-    and (every lot in list {
-      lot < plan.lots.size and plan.lots[lot].product == product and plan.left[lot] > 0
-    })
-    and every lot in 0..plan.lots.size {
-      if plan.lots[lot].product == product and plan.left[lot] > 0 { list.has(lot) }
-    }
-}
-
-spec fn is_oldest_first(plan: Plan, lots: [Size]) -> Bool {
-  is_rising(lots) and every later in 0..lots.size {
-    every earlier in 0..later {
-      fairness.days_left(plan, lots[earlier]) <= fairness.days_left(plan, lots[later])
-    }
-  }
 }
 
 // Says whether `list` has each of one group's slots, once.
@@ -146,33 +114,6 @@ spec fn serve_sellers_alike(a: Plan, b: Plan) -> Bool {
   plans.is_same_route(a, b) and every at, refill in a.refills {
     if refill.slot.daily_sales.units > 0 { b.refills[at] == refill }
   }
-}
-
-// The lots that are too old for a slot come before the rest, so a binary search can find the first.
-proof fn newer_lots_suit_too(plan: Plan, at: Int, product: Str, in_stock: [Size]) {
-  require is_stock_of(plan, product, in_stock) and 0 <= at < plan.refills.size
-  claim every later in 0..in_stock.size {
-    every earlier in 0..later {
-      if fairness.could_take(plan, at, in_stock[earlier]) {
-        fairness.could_take(plan, at, in_stock[later])
-      }
-    }
-  }
-}
-
-proof fn stock_stays_listed(
-  before: Plan,
-  after: Plan,
-  at: Int,
-  product: Str,
-  was: [Size],
-  now: [Size],
-  used: Int,
-) {
-  require is_stock_of(before, product, was) and 0 <= used < was.size
-  require plans.adds_one(before, after, at, was[used])
-  require now == if after.left[was[used]] == 0 { was[..used] + was[used + 1..] } else { was }
-  claim is_stock_of(after, product, now)
 }
 
 proof fn open_slots_are_reordered(plan: Plan, home: Int, was: [SlotSupply], now: [SlotSupply]) {

@@ -72,11 +72,11 @@ Otherwise, with a tote or without, it's told "not in the stock file" if no stock
 product, "what's left would expire first" if the warehouse has some in date after any samples are
 taken, and else "out of stock".
 
-## Samples for new slots
+## Samples
 A slot with no sales gets nothing, so one that's given a new product would stay empty. With
 `--samples`, each empty slot that has no sales, and a capacity of at least 1, gets one item:
 
-    tmp/main example/new_slots.csv example/stock.csv --date 2027-01-06 --samples
+    tmp/main example/pool_slots.csv example/stock.csv --date 2027-01-06 --samples
 
     == Pool: 23 items for 2027-01-06 ==
     Slot  Product   Count  Expires
@@ -244,4 +244,4 @@ NOTES.md, and that shuffled rows and mixed capitals give the same lists. Plannin
 2 seconds. The time grows with the number of items packed, and test/dates.sh checks that thousands
 of dates in the stock file add little to it. test/large_totes.sh checks the same route with totes,
 against rules 7 to 9 too, and planning it takes 3 to 5 seconds. test/large_samples.sh makes a fifth
-of its slots new, and checks each sample, with totes and without.
+of its slots need a sample, and checks each sample, with totes and without.

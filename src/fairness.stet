@@ -127,12 +127,12 @@ pub spec fn samples_are_spare(plan: Plan) -> Bool {
   }
 }
 
-// If this slot is new, it has the latest date that was available to it. It only goes without if all
-// of those have expired, or its tote has no room.
+// If this slot needs a sample, it has the latest date that was available to it. It only goes
+// without if all of those have expired, or its tote has no room.
 pub spec fn has_due_sample(plan: Plan, at: Int) -> Bool {
   refill = plan.refills.get(at) else return false
   every lot in 0..plan.lots.size {
-    if is_new(refill.slot)
+    if needs_sample(refill.slot)
         and plan.lots[lot].product == refill.slot.product
         and was_available(plan, at, lot) {
       if refill.batches.size > 0 {
@@ -146,7 +146,8 @@ pub spec fn has_due_sample(plan: Plan, at: Int) -> Bool {
 
 // The rest are the terms that the rules use.
 
-pub spec fn is_new(slot: Slot) -> Bool {
+// This is kept apart from `Slot.needs_sample`, which it checks.
+pub spec fn needs_sample(slot: Slot) -> Bool {
   slot.daily_sales.units == 0 and slot.contents == 0 and slot.capacity >= 1
 }
 

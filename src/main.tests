@@ -4,7 +4,7 @@ import server/scenarios { CommandResult, run_command, start_command, write_file 
 import ./helpers { slots_header, stock_header }
 
 const example_slots: [u8] = embed "../example/slots.csv"
-const example_new_slots: [u8] = embed "../example/new_slots.csv"
+const example_pool_slots: [u8] = embed "../example/pool_slots.csv"
 const example_stock: [u8] = embed "../example/stock.csv"
 const example_sizes: [u8] = embed "../example/sizes.csv"
 
@@ -90,7 +90,7 @@ test "the example with samples in the README" with scenarios {
 
     """
   with_tool(() => {
-    write_file("slots", example_new_slots)
+    write_file("slots", example_pool_slots)
     expect run_command("--samples slots stock --date 2027-01-06")
       == CommandResult { stdout: expected }
   })

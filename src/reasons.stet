@@ -116,7 +116,7 @@ spec fn is_true(plan: Plan, with_samples: Bool, at: Int, shortage: Shortage) -> 
   stock = stock_shortage(plan, product, plan.lots.size)
   is_kept_out =
     fairness.wants_more(plan, at) or plan.tote is not none and fairness.is_passed_over(plan, at)
-  lacks_sample = with_samples and fairness.is_new(refill.slot) and refill.batches.size == 0
+  lacks_sample = with_samples and fairness.needs_sample(refill.slot) and refill.batches.size == 0
   had_one = had_item(plan, at, product)
 
   match shortage {

@@ -11,6 +11,7 @@ import time { Date }
 import ./fairness
 import ./order { NameRanks, is_rising }
 import ./plans { Lot, Plan, Refill }
+import ./samples
 import ./slots { Slot }
 import ./stock { Stock, is_stock }
 import ./supply { Supply }
@@ -75,7 +76,7 @@ pub fn share(
   }
 
   var plan = share_in_order(order.by_name(all_slots), order.oldest_first(lots), delivery, tote)
-  if with_samples { add_samples(edit plan) }
+  if with_samples { samples.add_samples(edit plan) }
   proof fairness.fair_plans_starve_no_machine(plan)
   proof fairness.nothing_is_fuller(plan)
   plan
@@ -111,7 +112,7 @@ pub proof fn samples_cost_sellers_nothing(
 ) {
   claim if share(all_slots, lots, delivery, tote, false) returns usual
       and share(all_slots, lots, delivery, tote, true) returns sampled {
-    serve_sellers_alike(usual, sampled)
+    samples.serve_sellers_alike(usual, sampled)
   }
 }
 
@@ -323,31 +324,4 @@ fn Group.serve(edit self, edit plan: Plan, turn: ProofOnly<Turn>, edit stock: St
   }
 
   true
-}
-
-// Gives one item to each slot that needs a sample, in the order of the lists.
-fn add_samples(edit plan: Plan) {
-  proved require plan.lots.sorted((a, b) => a.expires < b.expires)
-  proved require fairness.is_shared_out(plan) and fairness.skips_idle_slots(plan)
-  claim serve_sellers_alike(old plan, plan) and fairness.is_shared_out(plan)
-  claim fairness.limits_samples(plan) and fairness.is_sampled_until(plan, plan.refills.size)
-
-  var stock = Stock(plan)
-  for at in 0..plan.refills.size {
-    if plan.refills[at].slot.needs_sample() { give_sample(edit plan, at, edit stock) }
-  }
-}
-
-// The slot `at` goes without if no item is left in date, or one doesn't fit the tote.
-fn give_sample(edit plan: Plan, at: Size, edit stock: Stock) {
-  proved require at < plan.refills.size and fairness.is_new(plan.refills[at].slot)
-  proved require is_stock(plan, stock) and fairness.is_shared_out(plan)
-  proved require fairness.limits_samples(plan) and fairness.is_sampled_until(plan, at)
-  claim serve_sellers_alike(old plan, plan) and fairness.is_shared_out(plan)
-  claim fairness.limits_samples(plan) and fairness.is_sampled_until(plan, at + 1)
-  claim is_stock(plan, stock)
-
-  newest = stock.pack_newest(edit plan, at) else return
-  proof fairness.stays_shared_out(old plan, plan, at, newest)
-  proof fairness.samples_stay_due(old plan, plan, at, newest)
 }

@@ -25,14 +25,14 @@ fn small_route(edit rng: random.Rng, with_samples: Bool) -> Route {
   var route = Route { slots: [], lots: [], tote, with_samples }
   for machine in machines {
     for number in 0..rng.below(5) {
-      is_new = with_samples and rng.below(3) == 0
-      contents = if is_new { 0 } else { rng.below(4) }
+      is_empty_and_idle = with_samples and rng.below(3) == 0
+      contents = if is_empty_and_idle { 0 } else { rng.below(4) }
       route.slots.push(Slot {
         machine,
         name: "A{8 + number}",
         product: products[rng.below(3)],
         capacity: contents + rng.below(6),
-        daily_sales: Millionths.units(if is_new { 0 } else { rng.below(5) * 500_000 }),
+        daily_sales: Millionths.units(if is_empty_and_idle { 0 } else { rng.below(5) * 500_000 }),
         contents,
       })
     }
@@ -105,8 +105,8 @@ fn Route.could_hold(self, loaded: Loaded, at: Int, days: Int) -> Bool {
 }
 
 fn Route.sample_for(self, loaded: Loaded, at: Int) -> Int? {
-  is_wanted = @halves(at) == 0 and @slots[at].contents == 0 and @slots[at].capacity >= 1
-  if not (@with_samples and is_wanted and @size(at) <= @spare_room(loaded, at)) { return none }
+  needs_sample = @halves(at) == 0 and @slots[at].contents == 0 and @slots[at].capacity >= 1
+  if not (@with_samples and needs_sample and @size(at) <= @spare_room(loaded, at)) { return none }
   @dates_left(loaded, at).filter(days => days >= 0).max()
 }
 

@@ -1,8 +1,8 @@
 #!/bin/sh
-# Plans the large route with samples, and with every fifth slot new: empty, and with no sales.
+# Plans the large route with samples. Every fifth slot needs one: it's empty, and has no sales.
 set -eu
 . "$(dirname "$0")/large_route.sh"
-awk -F , -v OFS=, 'NR % 5 == 0 { $5 = 0; $6 = 0 } 1' slots.csv > new-slots.csv
+awk -F , -v OFS=, 'NR % 5 == 0 { $5 = 0; $6 = 0 } 1' slots.csv > idle-slots.csv
 
 # Works out the samples from the stock and the room that the usual lists leave, and checks that
 # --samples adds just those rows. The arguments are the room in a tote, or 0 for no limit, and then
@@ -10,8 +10,8 @@ awk -F , -v OFS=, 'NR % 5 == 0 { $5 = 0; $6 = 0 } 1' slots.csv > new-slots.csv
 check_samples() {
   room=$1
   shift
-  "$PROGRAM" new-slots.csv stock.csv --date 2027-01-06 "$@" > usual
-  "$PROGRAM" new-slots.csv shuffled-stock.csv --date 2027-01-06 "$@" --samples > sampled
+  "$PROGRAM" idle-slots.csv stock.csv --date 2027-01-06 "$@" > usual
+  "$PROGRAM" idle-slots.csv shuffled-stock.csv --date 2027-01-06 "$@" --samples > sampled
   awk -F '[ ,:]+' -v room="$room" '
     FNR == 1 && FILENAME != "usual" { next }
     FILENAME == "sizes.csv" { size[$1] = $2; next }
@@ -38,7 +38,7 @@ check_samples() {
       print given " samples, and " without " slots that go without" > "/dev/stderr"
       exit given < 1000 || without < 1000
     }
-  ' sizes.csv stock.csv usual new-slots.csv > expected
+  ' sizes.csv stock.csv usual idle-slots.csv > expected
   awk -F '[ :]+' '/^==/ { machine = $2 } /^A/ { print machine, $1, $2, $3, $4 }' sampled |
     cmp - expected
 }

@@ -13,7 +13,7 @@ pub spec fn is_shared_out(plan: Plan) -> Bool {
 
 // A sample changes no machine's days of supply, and no slot that sells could have taken it.
 pub proof fn stays_shared_out(before: Plan, after: Plan, at: Int, lot: Int) {
-  require plans.adds_one(before, after, at, lot) and is_new(before.refills[at].slot)
+  require plans.adds_one(before, after, at, lot) and needs_sample(before.refills[at].slot)
   require 0 <= lot < before.lots.size and before.left[lot] > 0 and is_shared_out(before)
   claim is_shared_out(after)
 
@@ -51,7 +51,7 @@ proof fn sample_takes_spare_item(before: Plan, after: Plan, at: Int, lot: Int) {
 }
 
 proof fn sample_takes_spare_room(before: Plan, after: Plan, at: Int, lot: Int) {
-  require plans.adds_one(before, after, at, lot) and is_new(before.refills[at].slot)
+  require plans.adds_one(before, after, at, lot) and needs_sample(before.refills[at].slot)
   require leaves_nothing_usable(before) and gives_room_to_the_neediest(before)
   claim gives_room_to_the_neediest(after)
 
@@ -73,7 +73,7 @@ proof fn sample_takes_spare_room(before: Plan, after: Plan, at: Int, lot: Int) {
 }
 
 proof fn supplies_stay(before: Plan, after: Plan, at: Int, lot: Int, from: Slot, to: Slot) {
-  require plans.adds_one(before, after, at, lot) and is_new(before.refills[at].slot)
+  require plans.adds_one(before, after, at, lot) and needs_sample(before.refills[at].slot)
   claim has_no_more(after.refills, from, 1, to) == has_no_more(before.refills, from, 1, to)
 
   totals_grow(before, after, at, lot, from)

@@ -109,13 +109,6 @@ spec fn stays_done(before: Plan, after: Plan) -> Bool {
   }
 }
 
-// Says whether two plans give the same items, in the same order, to each slot that sells.
-spec fn serve_sellers_alike(a: Plan, b: Plan) -> Bool {
-  plans.is_same_route(a, b) and every at, refill in a.refills {
-    if refill.slot.daily_sales.units > 0 { b.refills[at] == refill }
-  }
-}
-
 proof fn open_slots_are_reordered(plan: Plan, home: Int, was: [SlotSupply], now: [SlotSupply]) {
   require are_open_slots(plan, home, was) and is_permutation(now, was)
   claim are_open_slots(plan, home, now)

@@ -1,7 +1,7 @@
 // What's true while the stock is being shared out, and why each item keeps it true.
-part of sharing
+part of queue
 
-spec fn keeps_rules(plan: Plan) -> Bool {
+pub spec fn keeps_rules(plan: Plan) -> Bool {
   fairness.skips_idle_slots(plan)
     and fairness.uses_oldest_first(plan)
     and fairness.is_even_within_machines(plan)

@@ -133,9 +133,6 @@ pub fn Plan.can_load(self, at: Size, lot: Size) -> Bool {
 // Moves one item of `lot` from the warehouse to the back of the slot of `@refills[at]`.
 pub fn Plan.pack(edit self, at: Size, lot: Size) {
   proved require at < @refills.size and lot < @lots.size and @can_pack(at, lot)
-  claim @refills[at].filled == (old @refills)[at].filled + 1
-  claim @refills.map(refill => refill.slot) == (old @refills).map(refill => refill.slot)
-  claim @lots == old @lots and @delivery == old @delivery
   claim adds_one(old self, self, at, lot)
 
   @left[lot] -= 1

@@ -22,10 +22,12 @@ pub table Shortage    | reason: Str {
 // `at` is an index into `Plan.refills`.
 pub data ShortSlot { at: Size, shortage: Shortage }
 
+// What the warehouse ends up with of one product: the latest date, if any of it is in date.
+type Leftover = nothing_in_date | good_until(Date)
+
 // What became of the stock. The maps are by product, and the list is by slot.
 data Outcome {
-  shortages: Map<Text, Shortage>,
-  newest: Map<Text, Date>,
+  leftovers: Map<Text, Leftover>,
   last_samples: Map<Text, Size>,
   passed_over: List<Bool>,
 }
@@ -37,11 +39,10 @@ pub fn short_slots(plan: Plan, with_samples: Bool) -> List<ShortSlot> {
     refill.has_room() == any short in result { short.at == at }
   }
 
-  claim every short in result { is_true(plan, with_samples, short.at, short.shortage) }
+  claim every short in result { is_reason_for(plan, with_samples, short.at, short.shortage) }
 
   outcome = Outcome {
-    shortages: shortages_by_product(plan),
-    newest: newest_by_product(plan),
+    leftovers: leftovers_by_product(plan),
     last_samples: last_sample_by_product(plan),
     passed_over: spares.passed_over(plan),
   }
@@ -51,7 +52,7 @@ pub fn short_slots(plan: Plan, with_samples: Bool) -> List<ShortSlot> {
     invariant every short in found {
       short.at < at
         and plan.refills[short.at].has_room()
-        and is_true(plan, with_samples, short.at, short.shortage)
+        and is_reason_for(plan, with_samples, short.at, short.shortage)
     }
 
     invariant every done in 0..at {
@@ -71,7 +72,7 @@ pub fn short_slots(plan: Plan, with_samples: Bool) -> List<ShortSlot> {
       :no_sales
     }
 
-    prove is_true(plan, with_samples, at, shortage)
+    prove is_reason_for(plan, with_samples, at, shortage)
     found.push(ShortSlot { at, shortage })
   }
 
@@ -96,7 +97,7 @@ pub proof fn blames_only_full_totes(
   }
 }
 
-// With no tote, no slot is passed over, so `is_true` misses no reason by not looking for one.
+// With no tote, no slot is passed over, so `is_reason_for` misses no reason by not looking for one.
 pub proof fn only_totes_pass_over(
   all_slots: [Slot],
   lots: [Lot],
@@ -108,12 +109,13 @@ pub proof fn only_totes_pass_over(
   }
 }
 
-// What each reason means. No two are true of the same slot.
-spec fn is_true(plan: Plan, with_samples: Bool, at: Int, shortage: Shortage) -> Bool {
+// Says whether `shortage` is the true reason that the slot `at` is short. No slot has two.
+spec fn is_reason_for(plan: Plan, with_samples: Bool, at: Int, shortage: Shortage) -> Bool {
   refill = plan.refills.get(at) else return false
   product = refill.slot.product
   sells = refill.slot.daily_sales.units > 0
-  stock = stock_shortage(plan, product, plan.lots.size)
+  is_listed = any lot in plan.lots { lot.product == product }
+  is_any_left = any lot in 0..plan.lots.size { is_left_in_date(plan, lot, product) }
   is_kept_out =
     fairness.wants_more(plan, at) or plan.tote is not none and fairness.is_passed_over(plan, at)
   lacks_sample = with_samples and fairness.needs_sample(refill.slot) and refill.batches.size == 0
@@ -121,13 +123,22 @@ spec fn is_true(plan: Plan, with_samples: Bool, at: Int, shortage: Shortage) -> 
 
   match shortage {
     :no_sales => not sells and not lacks_sample
-    :unlisted => sells and not is_kept_out and stock is none
-    :out_of_stock | :too_old => sells and not is_kept_out and stock == shortage
+    :unlisted => sells and not is_kept_out and not is_listed
+    :out_of_stock => sells and not is_kept_out and is_listed and not is_any_left
+    :too_old => sells and not is_kept_out and is_any_left
     :no_room => is_kept_out
-    :sample_unlisted => lacks_sample and stock is none
+    :sample_unlisted => lacks_sample and not is_listed
     :sample_no_room => lacks_sample and had_one
-    :sample_out_of_stock => lacks_sample and stock is not none and not had_one
+    :sample_out_of_stock => lacks_sample and is_listed and not had_one
   }
+}
+
+// Says whether `lot` is of this product, and has items left that are good on the delivery day.
+spec fn is_left_in_date(plan: Plan, lot: Int, product: Str) -> Bool {
+  plan.lots.get(lot) is some(stock)
+    and stock.product == product
+    and plan.left[lot] > 0
+    and fairness.days_left(plan, lot) >= 0
 }
 
 // Says whether an item in date was in the warehouse at the slot's turn for a sample.
@@ -157,25 +168,18 @@ fn seller_shortage(plan: Plan, at: Size, outcome: Outcome) -> Shortage {
   // The sharing only passes this slot over, or leaves behind an item that it could use, if that
   // item doesn't fit the tote.
   if outcome.passed_over[at] { return :no_room }
-  if outcome.newest.get(slot.product) is some(expires)
-      and slot.stays_fresh(refill.filled, plan.delivery, expires) {
-    return :no_room
-  }
-
-  outcome.shortages.get(slot.product) else :unlisted
+  leftover = outcome.leftovers.get(slot.product) else return :unlisted
+  :good_until(newest) = leftover else return :out_of_stock
+  if slot.stays_fresh(refill.filled, plan.delivery, newest) { :no_room } else { :too_old }
 }
 
 fn sample_shortage(plan: Plan, at: Size, outcome: Outcome) -> Shortage {
   product = plan.refills[at].slot.product
-  in_warehouse = outcome.shortages.get(product) else return :sample_unlisted
+  leftover = outcome.leftovers.get(product) else return :sample_unlisted
 
   // An item in date was there at this slot's turn if it still is, or if a later sample took it.
   was_taken_later = outcome.last_samples.get(product) is some(last) and last > at
-  if in_warehouse != :out_of_stock or was_taken_later {
-    :sample_no_room
-  } else {
-    :sample_out_of_stock
-  }
+  if leftover is :good_until(_) or was_taken_later { :sample_no_room } else { :sample_out_of_stock }
 }
 
 // Returns the index in `plan.refills` of each product's last sample.
@@ -198,60 +202,32 @@ fn last_sample_by_product(plan: Plan) -> Map<Text, Size> {
   found
 }
 
-// Returns the latest date that's left of each product. If any item would stay fresh, that one
-// would.
-fn newest_by_product(plan: Plan) -> Map<Text, Date> {
-  claim every at, lot in plan.lots {
-    if plan.left[at] > 0 {
-      result.get(lot.product) is some(date) and lot.expires <= date
-    }
-  }
-
-  claim every product, date in result {
-    any at, lot in plan.lots {
-      plan.left[at] > 0 and lot.product == product and lot.expires == date
-    }
-  }
-
-  var dates = Map<Text, Date>()
-  for at, lot in plan.lots {
-    if plan.left[at] == 0 { continue }
-    edit newest = dates.get_or_insert(lot.product, lot.expires)
-    if newest < lot.expires { newest = lot.expires }
-  }
-
-  dates
-}
-
-// Returns, for each product in the stock file, why a slot that sells it would be left short, if
-// nothing that's left would stay fresh there.
-fn shortages_by_product(plan: Plan) -> Map<Text, Shortage> {
+// Returns what's left of each product in the stock file. Only the latest date is kept, since if any
+// item would stay fresh in a slot, that one would.
+fn leftovers_by_product(plan: Plan) -> Map<Text, Leftover> {
   claim every product: Text {
-    result.get(product) == stock_shortage(plan, product, plan.lots.size)
+    result.has(product) == any lot in plan.lots { lot.product == product }
   }
 
-  var shortages = Map<Text, Shortage>()
-  for at, lot in plan.lots {
-    invariant every product: Text { shortages.get(product) == stock_shortage(plan, product, at) }
-
-    edit product_shortage = shortages.get_or_insert(lot.product, :out_of_stock)
-    if plan.left[at] > 0 and lot.expires >= plan.delivery { product_shortage = :too_old }
-  }
-
-  shortages
-}
-
-// What the first `size` lots say about a product. It's only out of stock if the warehouse has none
-// left that's good on the day of the delivery.
-spec fn stock_shortage(plan: Plan, product: Str, size: Int) -> Shortage? {
-  require 0 <= size <= plan.lots.size
-
-  if every lot in 0..size { plan.lots[lot].product != product } { return none }
-  is_used_up = every lot in 0..size {
-    if plan.lots[lot].product == product {
-      plan.left[lot] == 0 or time.days_between(plan.delivery, plan.lots[lot].expires) < 0
+  claim every at, lot in plan.lots {
+    if is_left_in_date(plan, at, lot.product) {
+      result.get(lot.product) is some(:good_until(newest)) and lot.expires <= newest
     }
   }
 
-  if is_used_up { :out_of_stock } else { :too_old }
+  claim every product, leftover in result {
+    if leftover is :good_until(newest) {
+      any at, lot in plan.lots { is_left_in_date(plan, at, product) and lot.expires == newest }
+    }
+  }
+
+  var leftovers = Map<Text, Leftover>()
+  for at, lot in plan.lots {
+    edit leftover = leftovers.get_or_insert(lot.product, :nothing_in_date)
+    if plan.left[at] == 0 or lot.expires < plan.delivery { continue }
+    if leftover is :good_until(newest) and lot.expires <= newest { continue }
+    leftover = :good_until(lot.expires)
+  }
+
+  leftovers
 }

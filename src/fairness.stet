@@ -215,23 +215,6 @@ pub spec fn wants_more(plan: Plan, at: Int) -> Bool {
   any lot in 0..plan.lots.size { plan.left[lot] > 0 and could_hold(plan, at, lot) }
 }
 
-// Says whether this slot could hold an item that went where it could be spared.
-pub spec fn is_passed_over(plan: Plan, at: Int) -> Bool {
-  taker = plan.refills.get(at) else return false
-  any giver in plan.refills {
-    any batch in giver.batches {
-      could_hold(plan, at, batch.lot) and could_spare(plan, giver, taker.slot)
-    }
-  }
-}
-
-// Says whether `giver` has a sample, or is in another machine that has more days of supply than
-// that of `taker`, even without one item.
-pub spec fn could_spare(plan: Plan, giver: Refill, taker: Slot) -> Bool {
-  has_sample(giver)
-    or giver.slot.machine != taker.machine and not has_no_more(plan.refills, giver.slot, 1, taker)
-}
-
 // Says whether this slot or its tote is full, or else it can take nothing that's left in the
 // warehouse.
 pub spec fn is_done(plan: Plan, at: Int) -> Bool {

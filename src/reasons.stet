@@ -105,7 +105,7 @@ pub proof fn only_totes_pass_over(
   with_samples: Bool,
 ) {
   claim if sharing.share(all_slots, lots, delivery, none, with_samples) returns plan {
-    every at in 0..plan.refills.size { not fairness.is_passed_over(plan, at) }
+    every at in 0..plan.refills.size { not spares.is_passed_over(plan, at) }
   }
 }
 
@@ -117,7 +117,7 @@ spec fn is_reason_for(plan: Plan, with_samples: Bool, at: Int, shortage: Shortag
   is_listed = any lot in plan.lots { lot.product == product }
   is_any_left = any lot in 0..plan.lots.size { is_left_in_date(plan, lot, product) }
   is_kept_out =
-    fairness.wants_more(plan, at) or plan.tote is not none and fairness.is_passed_over(plan, at)
+    fairness.wants_more(plan, at) or plan.tote is not none and spares.is_passed_over(plan, at)
   lacks_sample = with_samples and fairness.needs_sample(refill.slot) and refill.batches.size == 0
   had_one = had_item(plan, at, product)
 

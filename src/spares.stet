@@ -23,7 +23,7 @@ type Spares { items: List<Spare>, best: List<Size> }
 pub fn passed_over(plan: Plan) -> List<Bool> {
   claim result.size == plan.refills.size
   claim every at, is_passed in result {
-    is_passed == (plan.tote is not none and fairness.is_passed_over(plan, at))
+    is_passed == (plan.tote is not none and is_passed_over(plan, at))
   }
 
   // This is only for speed: the sharing passes no slot over unless its tote is full.
@@ -40,6 +40,24 @@ pub fn passed_over(plan: Plan) -> List<Bool> {
       and all_spares.get(refill.slot.product) is some(spares)
       and spares.has_one_for(refill, plan.delivery, supply)
   })
+}
+
+// Says whether this slot could hold an item that went where it could be spared.
+pub spec fn is_passed_over(plan: Plan, at: Int) -> Bool {
+  taker = plan.refills.get(at) else return false
+  any giver in plan.refills {
+    any batch in giver.batches {
+      fairness.could_hold(plan, at, batch.lot) and could_spare(plan, giver, taker.slot)
+    }
+  }
+}
+
+// Says whether `giver` has a sample, or is in another machine that has more days of supply than
+// that of `taker`, even without one item.
+spec fn could_spare(plan: Plan, giver: Refill, taker: Slot) -> Bool {
+  fairness.has_sample(giver)
+    or giver.slot.machine != taker.machine
+      and not fairness.has_no_more(plan.refills, giver.slot, 1, taker)
 }
 
 // Says whether this holder, even without one item, is better off than a machine with `other`.

@@ -84,7 +84,7 @@ proof fn holder_can_spare(plan: Plan, holders: [Holder], giver: Int, at: Int, su
   require holders[at] == :machine(supply) and plan.refills[giver].batches.size > 0
   require plan.refills[giver].slot.product == plan.refills[at].slot.product
   claim holders[giver].can_spare(supply)
-    == fairness.could_spare(plan, plan.refills[giver], plan.refills[at].slot)
+    == could_spare(plan, plan.refills[giver], plan.refills[at].slot)
 
   (from, to) = (plan.refills[giver].slot, plan.refills[at].slot)
   if fairness.are_peers(from, to) { fairness.peers_share_totals(plan.refills, from, to) }
@@ -105,7 +105,7 @@ proof fn spares_are_real(
   require are_holders(plan.refills, holders) and are_real(plan.refills, holders, best)
   require are_spares(plan, best, all_spares) and 0 <= at < holders.size
   require has_spare(plan, plan.refills[at], holders[at], all_spares)
-  claim fairness.is_passed_over(plan, at)
+  claim is_passed_over(plan, at)
 
   if holders[at] is :machine(supply) {
     prove any lot, holder in best {
@@ -115,7 +115,7 @@ proof fn spares_are_real(
     prove every giver, refill in plan.refills {
       every batch in refill.batches {
         if fairness.could_hold(plan, at, batch.lot) and holders[giver].can_spare(supply) {
-          fairness.is_passed_over(plan, at)
+          is_passed_over(plan, at)
         }
       }
     } by {
@@ -132,15 +132,14 @@ proof fn no_spare_is_missed(
   at: Int,
 ) {
   require are_holders(plan.refills, holders) and are_best(plan.refills, holders, best)
-  require are_spares(plan, best, all_spares) and fairness.is_passed_over(plan, at)
+  require are_spares(plan, best, all_spares) and is_passed_over(plan, at)
   claim has_spare(plan, plan.refills[at], holders[at], all_spares)
 
   taker = plan.refills[at]
   if holders[at] is :machine(supply) {
     prove every giver, refill in plan.refills {
       every batch in refill.batches {
-        if fairness.could_hold(plan, at, batch.lot)
-            and fairness.could_spare(plan, refill, taker.slot) {
+        if fairness.could_hold(plan, at, batch.lot) and could_spare(plan, refill, taker.slot) {
           has_spare(plan, taker, holders[at], all_spares)
         }
       }
@@ -161,12 +160,12 @@ proof fn spares_are_enough(
   require are_holders(plan.refills, holders) and are_best(plan.refills, holders, best)
   require are_spares(plan, best, all_spares)
   claim every at, refill in plan.refills {
-    has_spare(plan, refill, holders[at], all_spares) == fairness.is_passed_over(plan, at)
+    has_spare(plan, refill, holders[at], all_spares) == is_passed_over(plan, at)
   } by {
     if has_spare(plan, refill, holders[at], all_spares) {
       spares_are_real(plan, holders, best, all_spares, at)
     }
 
-    if fairness.is_passed_over(plan, at) { no_spare_is_missed(plan, holders, best, all_spares, at) }
+    if is_passed_over(plan, at) { no_spare_is_missed(plan, holders, best, all_spares, at) }
   }
 }

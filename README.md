@@ -236,8 +236,7 @@ Only tested:
 - Reading the files' cells, evening out their spaces, accents, apostrophes and hyphens, adding up
   the stock's rows, and refusing a mistake, such as stray quotes that would hide a row.
 - Laying the rows out as a table.
-- Passing `--samples` on to the reasons, and printing each in its words, on its slot's line under
-  "Not full after loading".
+- Printing each reason in its words, on its slot's line under "Not full after loading".
 
 test/large.sh checks the printed lists for 5,000 machines of 60 slots against rules 1 to 5 in
 NOTES.md, and that shuffled rows and mixed capitals give the same lists. Planning those takes about

@@ -6,17 +6,16 @@ import ./plans { Batch, Plan, Refill }
 import ./reasons { ShortSlot }
 import ./slots { Slot }
 
-pub fn packing_lists(plan: Plan, with_samples: Bool = false) -> Text {
+pub fn packing_lists(plan: Plan) -> Text {
   // The output is each machine's list, and nothing else.
   claim result
     == by_machine(plan)
       .map(refills => {
-        items_to_load(plan, refills)
-          + slots_left_short(plan, refills, short_by_machine(plan, with_samples))
+        items_to_load(plan, refills) + slots_left_short(plan, refills, short_by_machine(plan))
       })
       .join("\n")
 
-  short = short_by_machine(plan, with_samples)
+  short = short_by_machine(plan)
   by_machine(plan)
     .map(refills => items_to_load(plan, refills) + slots_left_short(plan, refills, short))
     .join("\n")
@@ -90,8 +89,8 @@ spec fn row_for(plan: Plan, slot: Slot, batch: Batch) -> List<Text> {
   [slot.name, lot.product, "{batch.count}", "{lot.expires}"]
 }
 
-fn short_by_machine(plan: Plan, with_samples: Bool) -> Map<Text, List<ShortSlot>> {
-  reasons.short_slots(plan, with_samples).group_by(short => plan.refills[short.at].slot.machine)
+fn short_by_machine(plan: Plan) -> Map<Text, List<ShortSlot>> {
+  reasons.short_slots(plan).group_by(short => plan.refills[short.at].slot.machine)
 }
 
 fn slots_left_short(plan: Plan, refills: [Refill], all_short: Map<Text, List<ShortSlot>>) -> Text {

@@ -86,7 +86,7 @@ fn run(options: Options) -> Text {
       and planned_lots == spelling.respell_lots(lots, all_slots)
       and (options.date is none or options.date == delivery)
       and with_samples == options.samples
-      and result == lists.packing_lists(plan, options.samples)
+      and result == lists.packing_lists(plan)
   }
 
   // A run that succeeds has a machine to print a list for.
@@ -120,7 +120,7 @@ fn run(options: Options) -> Text {
     tote,
     options.samples,
   )
-  lists.packing_lists(plan, options.samples)
+  lists.packing_lists(plan)
 }
 
 fn main() -> u8 {

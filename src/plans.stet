@@ -20,6 +20,7 @@ pub type Plan {
   pub readonly left: List<Count>,     // What stays in the warehouse, for each lot.
   pub readonly tote: Tote?,           // With none, a list can be any size.
   pub readonly used: Map<Text, Int>,  // The room used in each machine's tote, unless it's empty.
+  pub readonly with_samples: Bool,    // Whether each slot that needs a sample has had its turn.
 }
   // No slot is overfilled.
   claim every refill in @refills {
@@ -103,7 +104,7 @@ pub fn Plan.new(
 
   refills = all_slots.map(slot => Refill { slot, batches: [], filled: slot.contents })
   left = lots.map(lot => lot.quantity)
-  Plan { delivery, refills, lots, left, tote, used: Map() }
+  Plan { delivery, refills, lots, left, tote, used: Map(), with_samples: false }
 }
 
 pub fn Refill.has_room(self) -> Bool { @filled < @slot.capacity }
@@ -143,6 +144,9 @@ pub fn Plan.pack(edit self, at: Size, lot: Size) {
     @used.get_or_insert(slot.machine, 0) += tote.size_of(slot.product)
   }
 }
+
+// Records that the samples were given out, so that the reasons can say why one is missing.
+pub fn Plan.finish_samples(edit self) { @with_samples = true }
 
 // Says whether two plans are for the same slots, stock, tote and day.
 pub spec fn is_same_route(a: Plan, b: Plan) -> Bool {

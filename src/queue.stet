@@ -52,6 +52,7 @@ pub fn share_in_order(
   claim keeps_rules(result) and fairness.leaves_nothing_usable(result)
   claim result.refills.map(refill => refill.slot) == all_slots
   claim result.lots == old lots and result.delivery == delivery and identical(result.tote, tote)
+  claim not result.with_samples
 
   var plan = Plan.new(all_slots, lots, delivery, tote)
   spec start = plan

@@ -33,13 +33,13 @@ data Outcome {
 }
 
 // Returns the slots that aren't full after loading, in the plan's order.
-pub fn short_slots(plan: Plan, with_samples: Bool) -> List<ShortSlot> {
+pub fn short_slots(plan: Plan) -> List<ShortSlot> {
   // Each slot that isn't full is given a reason, and it's the true one.
   claim every at, refill in plan.refills {
     refill.has_room() == any short in result { short.at == at }
   }
 
-  claim every short in result { is_reason_for(plan, with_samples, short.at, short.shortage) }
+  claim every short in result { is_reason_for(plan, short.at, short.shortage) }
 
   outcome = Outcome {
     leftovers: leftovers_by_product(plan),
@@ -52,7 +52,7 @@ pub fn short_slots(plan: Plan, with_samples: Bool) -> List<ShortSlot> {
     invariant every short in found {
       short.at < at
         and plan.refills[short.at].has_room()
-        and is_reason_for(plan, with_samples, short.at, short.shortage)
+        and is_reason_for(plan, short.at, short.shortage)
     }
 
     invariant every done in 0..at {
@@ -65,14 +65,14 @@ pub fn short_slots(plan: Plan, with_samples: Bool) -> List<ShortSlot> {
 
     shortage = if refill.slot.sells() {
       seller_shortage(plan, at, outcome)
-    } else if with_samples and refill.filled == 0 {
+    } else if plan.with_samples and refill.filled == 0 {
       proof later_sample_was_there(plan, at)
       sample_shortage(plan, at, outcome)
     } else {
       :no_sales
     }
 
-    prove is_reason_for(plan, with_samples, at, shortage)
+    prove is_reason_for(plan, at, shortage)
     found.push(ShortSlot { at, shortage })
   }
 
@@ -88,7 +88,7 @@ pub proof fn blames_only_full_totes(
   with_samples: Bool,
 ) {
   claim if sharing.share(all_slots, lots, delivery, tote, with_samples) returns plan
-      and short_slots(plan, with_samples) returns found {
+      and short_slots(plan) returns found {
     every short in found {
       if short.shortage is :no_room | :sample_no_room {
         not fairness.fits(plan, plan.refills[short.at].slot)
@@ -110,7 +110,7 @@ pub proof fn only_totes_pass_over(
 }
 
 // Says whether `shortage` is the true reason that the slot `at` is short. No slot has two.
-spec fn is_reason_for(plan: Plan, with_samples: Bool, at: Int, shortage: Shortage) -> Bool {
+spec fn is_reason_for(plan: Plan, at: Int, shortage: Shortage) -> Bool {
   refill = plan.refills.get(at) else return false
   product = refill.slot.product
   sells = refill.slot.daily_sales.units > 0
@@ -118,7 +118,8 @@ spec fn is_reason_for(plan: Plan, with_samples: Bool, at: Int, shortage: Shortag
   is_any_left = any lot in 0..plan.lots.size { is_left_in_date(plan, lot, product) }
   is_kept_out =
     fairness.wants_more(plan, at) or plan.tote is not none and spares.is_passed_over(plan, at)
-  lacks_sample = with_samples and fairness.needs_sample(refill.slot) and refill.batches.size == 0
+  lacks_sample =
+    plan.with_samples and fairness.needs_sample(refill.slot) and refill.batches.size == 0
   had_one = had_item(plan, at, product)
 
   match shortage {

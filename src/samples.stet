@@ -10,11 +10,14 @@ pub fn add_samples(edit plan: Plan) {
   proved require fairness.is_shared_out(plan) and fairness.skips_idle_slots(plan)
   claim serve_sellers_alike(old plan, plan) and fairness.is_shared_out(plan)
   claim fairness.limits_samples(plan) and fairness.is_sampled_until(plan, plan.refills.size)
+  claim plan.with_samples
 
   var stock = Stock(plan)
   for at in 0..plan.refills.size {
     if plan.refills[at].slot.needs_sample() { give_sample(edit plan, at, edit stock) }
   }
+
+  plan.finish_samples()
 }
 
 // The slot `at` goes without if no item is left in date, or one doesn't fit the tote.

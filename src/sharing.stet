@@ -20,6 +20,7 @@ pub fn share(
   with_samples: Bool = false,
 ) -> Plan {
   claim result.delivery == delivery and identical(result.tote, tote)
+  claim result.with_samples == with_samples
   claim is_permutation(result.refills.map(refill => refill.slot), all_slots)
   claim is_permutation(result.lots, lots)
 

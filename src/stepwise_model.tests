@@ -221,7 +221,7 @@ test "the lists show the room used, and blame the tote for just what it kept out
 
 fn expect_true_lists(route: Route) {
   loaded = days_loaded(route.plan())
-  for list in lists.packing_lists(route.plan(), route.with_samples).split_text("\n\n") {
+  for list in lists.packing_lists(route.plan()).split_text("\n\n") {
     if list.is_empty() { continue }
     machine = list.trim_prefix("== ").cut(':').0
     expect list.contains(", tote {route.used(loaded, machine)} of {route.tote.room} ==")
@@ -250,7 +250,7 @@ test "a tote that holds each of the lists, even with no room to spare, changes o
     needed = machines.map(machine => route.used(days_loaded(unlimited), machine))
     route.tote.room = max(needed.max() else 0, 1) + rng.below(2)
 
-    var expected = lists.packing_lists(unlimited, with_samples).lines().map(line => copy line)
+    var expected = lists.packing_lists(unlimited).lines().map(line => copy line)
     for edit line in expected {
       if line.starts_with("== ") {
         used = route.used(days_loaded(unlimited), line.trim_prefix("== ").cut(':').0)
@@ -258,8 +258,7 @@ test "a tote that holds each of the lists, even with no room to spare, changes o
       }
     }
 
-    expect lists.packing_lists(route.plan(), route.with_samples).lines().map(line => copy line)
-      == expected
+    expect lists.packing_lists(route.plan()).lines().map(line => copy line) == expected
   }
 }
 

@@ -15,11 +15,11 @@ import ./supply { Supply }
 import ./totes { Tote }
 
 // `at` is the slot's index in `Plan.refills`.
-data SlotSupply { at: Size, supply: Supply }
+data SlotSupply { supply: Supply, at: Size }
 
 // One machine's slots that sell one product, which count toward the same days of supply.
 // `first_slot` is an index into `Plan.refills`, and `rank` is the group's place by name.
-type Group { first_slot: Size, supply: Supply, open_slots: Heap<SlotSupply>, rank: Int }
+type Group { supply: Supply, first_slot: Size, open_slots: Heap<SlotSupply>, rank: Int }
 
 // Which products are shared out together.
 type Turn = all_products | only(Text)
@@ -33,8 +33,8 @@ fn turn_of(plan: Plan, product: Str) -> Turn {
 // The shorter supply goes first. In a tie it's the faster seller, whose days of supply one more
 // item changes the least, and then the earlier name.
 fn is_ahead(a: Supply, a_rank: Int, b: Supply, b_rank: Int) -> Bool {
-  if b.outlasts(a) { return true }
-  not a.outlasts(b) and (b.daily_millionths, a_rank) < (a.daily_millionths, b_rank)
+  (a_days, b_days) = a.days_beside(b)
+  (a_days, b.daily_millionths, a_rank) < (b_days, a.daily_millionths, b_rank)
 }
 
 fn goes_first(a: SlotSupply, b: SlotSupply) -> Bool { is_ahead(a.supply, a.at, b.supply, b.at) }

@@ -63,14 +63,16 @@ spec fn could_spare(plan: Plan, giver: Refill, taker: Slot) -> Bool {
 // Says whether this holder, even without one item, is better off than a machine with `other`.
 fn Holder.can_spare(self, other: Supply) -> Bool {
   :machine(own) = self else return true
-  own.outlasts(other, spared: 1)
+  (days, other_days) = own.days_beside(other, spared: 1)
+  days > other_days
 }
 
 // Says whether this holder would be better off than `rival`, if each gave up an item.
 fn Holder.spares_more(self, rival: Holder) -> Bool {
   :machine(other) = rival else return false
   :machine(own) = self else return true
-  own.outlasts(other, spared: 1, other_spared: 1)
+  (days, other_days) = own.days_beside(other, spared: 1, other_spared: 1)
+  days > other_days
 }
 
 // Returns the holder of each refill's items.

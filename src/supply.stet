@@ -18,16 +18,21 @@ pub fn Supply.of(refill: Refill) -> Supply {
   Supply { items: refill.filled, daily_millionths: refill.slot.daily_sales.units }
 }
 
-// Says whether this would last longer than `other`, once each has given up what it spares.
-pub fn Supply.outlasts(self, other: Supply, spared: Spared = 0, other_spared: Spared = 0) -> Bool {
-  (@items - spared) * other.daily_millionths > (other.items - other_spared) * @daily_millionths
+// Returns the days of this supply and of `other`, once each has given up what it spares. Both are
+// scaled by the same amount to make them whole, so they're only good for comparing with each other.
+pub fn Supply.days_beside(
+  self,
+  other: Supply,
+  spared: Spared = 0,
+  other_spared: Spared = 0,
+) -> (i128, i128) {
+  ((@items - spared) * other.daily_millionths, (other.items - other_spared) * @daily_millionths)
 }
 
-test "equal days of supply are a tie, unless an item is spared" {
-  (fast, slow) =
-    (Supply { items: 6, daily_millionths: 3 }, Supply { items: 2, daily_millionths: 1 })
-  expect not fast.outlasts(slow) and not slow.outlasts(fast)
-  expect fast.outlasts(slow, other_spared: 1) and slow.outlasts(fast, other_spared: 1)
-  expect fast.outlasts(slow, spared: 1, other_spared: 1)
-  expect not slow.outlasts(fast, spared: 1, other_spared: 1)
+test "supplies are compared as fractions, less what each spares" {
+  fast = Supply { items: 6, daily_millionths: 3 }
+  slow = Supply { items: 2, daily_millionths: 1 }
+  expect fast.days_beside(slow) == (6, 6)
+  expect fast.days_beside(slow, spared: 1) == (5, 6)
+  expect fast.days_beside(slow, spared: 1, other_spared: 1) == (5, 3)
 }

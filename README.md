@@ -1,10 +1,13 @@
 # totes
 
-Prints a packing list for each vending machine. It shares scarce stock so that machines end up with
-about the same days of supply, and leaves out any item that would expire before it reached the front
-of its slot.
+`totes` is a terminal command for the packer at a vending warehouse. Drivers leave with one tote, a
+bin of refills, for each machine on their route, and this command prints the list of what goes in
+each. It shares scarce stock so that machines end up with about the same days of supply, and it
+leaves out any item that would expire before it reached the front of its slot.
 
-Build it with `stet build`, which writes tmp/main. Then give it the slots and the warehouse's stock:
+## Making the lists
+Build the command with `stet build`, which writes tmp/main. Then give it a file of the machines'
+slots and a file of the warehouse's stock:
 
     tmp/main example/slots.csv example/stock.csv --date 2027-01-06
 
@@ -25,15 +28,102 @@ Build it with `stet build`, which writes tmp/main. Then give it the slots and th
       A2  Sandwich   4 of 8  what's left would expire first
       B1  Gum       4 of 10  no sales
 
-Every machine has a list, even if it gets nothing, and the stock file is never changed.
-
 Load each machine from the top of its list down: within a slot, an earlier line goes in first, and
 ends up nearer the front. Above, both machines get five days of cola, and the library gets none of
-the older sandwiches, which would expire behind the two that it has.
+the older sandwiches, which would expire behind the two that it has. Every machine has a list, even
+if it gets nothing, and the stock file is never changed.
 
 `--date` is the day that the machines are refilled. It's today by default, so give it if you pack
 the night before. The exit code is 0 if the lists were printed, even with slots left short, 2 for a
 mistake in the command or a file, and 3 if the lists couldn't be written.
+
+## The files
+The files are CSV in UTF-8, with the columns named in the first row, in any order. Other columns are
+ignored. Counts are whole numbers from 0 to a billion.
+
+The slots file has a row for each slot. One with no slots is refused.
+
+| Column | What it holds |
+|-|-|
+| `machine`, `slot` | Their names. Each slot of a machine is listed once. |
+| `product` | Its name, as in the stock file. |
+| `capacity` | How many items the slot holds when it's full. |
+| `daily_sales` | How many it sells in a day, such as 2.5, up to a million. A slot with 0 gets at most a sample. |
+| `contents` | How many are in it when the driver arrives. |
+
+The stock file has a row for each product and date. It may have only its header.
+
+| Column | What it holds |
+|-|-|
+| `product` | Its name. A product can have many rows. |
+| `quantity` | How many the warehouse has with this date. |
+| `expires` | The last day that they're good, such as 2027-03-31. Use a far date for goods that keep. |
+
+The sizes file is only needed for `--sizes`, which is explained under "Fitting the totes".
+
+| Column | What it holds |
+|-|-|
+| `product` | Its name, listed once. Every product in the slots file needs a row, even if its slots are full or have no sales. Other products may have one. |
+| `size` | The room that one item takes, a whole number from 1 to a billion. |
+
+An export with semicolons, with only CR between lines, or in another encoding is refused. Save the
+file again as comma-separated UTF-8, with LF or CRLF line ends.
+
+Two stray quotes, such as ditto marks in a notes column, would make one cell of the rows between
+them. So a cell is refused if it runs over several lines and has enough commas to hide a row: at
+least the number of columns less one. A real note of that shape is refused too, so put it on one
+line or take out some commas.
+
+**Valid input is trusted,** so these are all taken as given: a `--date` in the past packs stock that
+has expired since, a stock row that's pasted twice counts twice, and a file that's cut short inside
+its last number is read with the smaller number.
+
+## Names
+Two names of a machine, a slot or a product are one if they differ only by capitals, within a file
+or between files. That goes letter for letter, in any alphabet: `É` is `é`, but `ß` isn't `ss`.
+Several spaces in a row count as one, and print as one. The curly apostrophes U+2018 and U+2019 are
+read and printed as `'`, and the hyphens U+2010, U+2011 and U+2013 as `-`, so `Lay’s` is `Lay's`.
+
+Other look-alikes are still two names, such as a Latin `A` and a Cyrillic `А`. So are `A1` and
+`A01`, or `Cafe` and `Café`. The Turkish `ı` and `İ` match only themselves, so `Işık` and `IŞIK` are
+two as well.
+
+The lists use the slots file's spelling. If it spells a machine or a product in several ways, they
+use the one that comes first by character code: `GYM`, then `Gym`, then `gym`. Ties go by that
+printed name, so with `--tote`, capitals that change the order of two names can change the totals
+that are packed.
+
+## Why a slot isn't full
+Each list ends with the machine's slots that aren't full after loading, and gives a reason for each.
+A slot that sells is given the first of these that applies:
+
+- `no room in the tote` means that the tote was too full for an item that would have stayed fresh at
+  the slot's back. That item is left in the warehouse, or went as a sample, or went to another
+  machine that, even without it, ends up with more days of supply than this one. This reason only
+  appears with `--tote`.
+- `not in the stock file` means that no stock row has the slot's product, so check its spelling.
+- `what's left would expire first` means that the warehouse still has some in date, after any
+  samples are taken, but they wouldn't reach the front of this slot in time.
+- `out of stock` means that the warehouse ends up with none in date.
+
+A slot with no sales says `no sales`. The exception is an empty one that goes without its sample
+under `--samples`, which is given the first of these that applies:
+
+- `no sample: not in the stock file` means that no stock row has its product.
+- `no sample: no room in the tote` means that an item in date was left at its turn, even one that a
+  later sample took.
+- `no sample: out of stock` means that none was.
+
+## How it decides
+- **Freshness.** An item's wait is the number of items ahead of it, old and new, divided by the
+  slot's daily sales. It's packed only if that's no more than the days from the delivery to its date.
+  It need only reach the front in date, and may expire there while it waits for a buyer. What's
+  already in a slot has no dates, and is taken to sell. An item that expires on the delivery day can
+  only go at the front of an empty slot, and stock that has already expired counts as out of stock.
+- **Sharing.** A machine's days of supply are its items of a product divided by its daily sales of
+  that product, so its slots of one product count together. Each item goes to the machine with the
+  fewest that can still take one, and there to the slot that would run out first. It's the oldest
+  item that would stay fresh in that slot. An empty machine comes first, however slowly it sells.
 
 ## Fitting the totes
 A list can be any size, unless `--tote N` gives the room in every machine's tote, from 1 to a
@@ -63,18 +153,15 @@ in the machine takes none. In example/sizes.csv, a cola takes 3, a sandwich 2 an
 The gym's tote runs out at about three days of each product, and the cola that doesn't fit there
 goes to the library. `--sizes` without `--tote` is a mistake in the command.
 
-A short slot that sells is told "no room in the tote" if an item that would stay fresh at its back:
-- is left in the warehouse;
-- went to another machine that, even without it, ends up with more days of supply than this one; or
-- went as a sample.
-
-Otherwise, with a tote or without, it's told "not in the stock file" if no stock row has its
-product, "what's left would expire first" if the warehouse has some in date after any samples are
-taken, and else "out of stock".
+With totes, all products are shared out together. Each item goes to the machine and product with the
+fewest days of supply that can still take one, which includes fitting the tote. When an item doesn't
+fit, smaller products may still use the room. Where totes run out of room, even days of supply come
+before packing the most items.
 
 ## Samples
-A slot with no sales gets nothing, so one that's given a new product would stay empty. With
-`--samples`, each empty slot that has no sales, and a capacity of at least 1, gets one item:
+A slot with no sales gets nothing, so one that's given a new product would stay empty. A slot needs
+a sample if it's empty, has no sales and has a capacity of at least 1. With `--samples`, each such
+slot gets one item:
 
     tmp/main example/pool_slots.csv example/stock.csv --date 2027-01-06 --samples
 
@@ -95,152 +182,88 @@ A sample has the latest date that's left, which may be the delivery day but no e
 in the order of the lists, so if the items run out, the later slots go without. When one doesn't fit
 its tote, a later and smaller one may still use the room.
 
-A slot that goes without is given the first of these reasons that applies:
-- `no sample: not in the stock file`, if no stock row has its product, so check its spelling;
-- `no sample: no room in the tote`, if an item in date was left at its turn, even one that a later
-  sample took;
-- `no sample: out of stock`.
+## What's proved, and what's only tested
+`stet prove` checks the proofs, which hold for every input, and `stet test --scripts` runs the
+tests. The proofs start from the slots, the stock and the sizes as they were read, and end at the
+rows of the printed lists. They cover every run that prints lists.
 
-## The files
-All are CSV in UTF-8, with the columns named in the first row, in any order. Other columns are
-ignored. Counts are whole numbers from 0 to a billion. An export with semicolons, with only CR
-between lines, or in another encoding is refused: save the file again as comma-separated UTF-8, with
-LF or CRLF line ends. A slots file with no slots is refused, but a stock file may have only its
-header.
+### What's proved
+**The plan is safe.** Each packed item is its slot's product, and reaches the front in date by the
+rule above. No slot is filled past its capacity, and no machine's items take more room than its tote
+has. Each item in stock is either packed once or left in the warehouse. These claims are in
+src/plans.stet.
 
-Two stray quotes, such as ditto marks in a notes column, would make one cell of the rows between
-them. So a cell is refused if it runs over several lines and has enough commas to hide a row: at
-least the number of columns less one. A real note of that shape is refused too, so put it on one
-line or take out some commas.
+**The stock is shared fairly.** No packed item could be moved to the back of a slot in a machine
+with fewer days of supply than its own would have without it, unless room or freshness rules that
+out. The same goes for the slots within a machine. No machine that sells a product and has room is
+left with none, while another is packed to hold more than one. Nothing that's left in the warehouse
+could go in a slot, and no other safe plan packs more of any product. All of this counts only the
+slots that sell and the items in them, and it treats a slot as full if its tote ends up with no room
+for one more of its product.
 
-| Slots file | |
-|-|-|
-| `machine`, `slot` | Names. Each slot of a machine is listed once. |
-| `product` | Its name, as in the stock file. |
-| `capacity` | How many items the slot holds when it's full. |
-| `daily_sales` | How many it sells in a day, such as 2.5, up to a million. A slot with 0 gets at most a sample. |
-| `contents` | How many are in it when the driver arrives. |
+**Older stock goes first.** Nothing that's left in the warehouse could take the place of a newer
+item in a slot that sells.
 
-| Stock file | |
-|-|-|
-| `product` | Its name. A product can have many rows. |
-| `quantity` | How many the warehouse has with this date. |
-| `expires` | The last day that they're good, such as 2027-03-31. Use a far date for goods that keep. |
+**A tote's room goes to what would run out first.** Say that a slot that sells could take an item
+that's left in the warehouse, but its tote has no room. Taking out one packed item either wouldn't
+make room, or would leave that item's product with no more days of supply than this slot's has.
 
-| Sizes file | |
-|-|-|
-| `product` | Its name, listed once. Every product in the slots file needs a row, and others are fine. |
-| `size` | The room that one item takes, a whole number from 1 to a billion. |
+**Samples cost the slots that sell nothing.** Each slot that sells gets the same items, with the
+same dates, as it does without `--samples`, and all of the above still holds. A slot with no sales
+never gets more than one item, and gets none unless it was empty and `--samples` was given. With that
+option, each slot that needs a sample gets one, unless none of its product is left in date by its
+turn, or its tote ends up without room for one. A sample has the latest date that's left after the
+slots that sell and the earlier samples. The claims about sharing, room and samples are in
+src/sharing.stet, and the rules that they name are in src/fairness.stet.
 
-**Valid input is trusted,** so these are all taken as given: a `--date` in the past packs stock that
-has expired since, a stock row that's pasted twice counts twice, and a file that's cut short inside
-its last number is read with the smaller number.
+**A name is one name,** provided that `names.caseless` rightly tells which names differ only by
+capitals. No slot is planned twice, whatever capitals its rows use. Each machine, and each product
+that a slot has, is planned under one spelling, which is the slots file's first by character code.
+Choosing it merges no other names, and changes nothing else. These claims are in src/main.stet and
+src/spelling.stet.
 
-## Names
-Two names of a machine, a slot or a product are one if they differ only by capitals, within a file
-or between files. That goes letter for letter, in any alphabet: `É` is `é`, but `ß` isn't `ss`.
-Several spaces in a row count as one, and print as one. The curly apostrophes U+2018 and U+2019 are
-read and printed as `'`, and the hyphens U+2010, U+2011 and U+2013 as `-`, so `Lay’s` is `Lay's`.
+**The order of the rows doesn't matter.** The order of the slots and of the stock changes none of
+those spellings, and without `--sizes` it changes nothing in the plan. These claims are in
+src/spelling.stet and src/sharing.stet.
 
-Other look-alikes are still two names, such as a Latin `A` and a Cyrillic `А`. So are `A1` and
-`A01`, or `Cafe` and `Café`. The Turkish `ı` and `İ` match only themselves, so `Işık` and `IŞIK` are
-two as well.
+**The lists are the plan.** There's at least one list, and each machine has just one. Its rows are
+the items planned for that machine, each once, slot by slot and from front to back, and its title
+has their total. With `--tote`, the title also has the room that they take, and the room that was
+given. Each slot's product has the size that was read for it with `--sizes`, and otherwise 1. The
+lists are for the slots and stock that were read, they follow `--date` and `--samples`, and they're
+written once, as they were made. These claims are in src/lists.stet and src/main.stet.
 
-The lists use the slots file's spelling. If it spells a machine or a product in several ways, they
-use the one that comes first by character code: `GYM`, then `Gym`, then `gym`. Ties go by that
-printed name, so with `--tote`, capitals that change the order of two names can change the totals
-that are packed.
+**The reasons are true.** Each slot that isn't full is given the reason that the rules above call
+for. The tote is only blamed when it has no room for one more of that product. These claims are in
+src/reasons.stet.
 
-## How it decides
-- **Freshness.** An item's wait is the number of items ahead of it, old and new, divided by the
-  slot's daily sales. It's packed only if that's no more than the days from the delivery to its date.
-  It need only reach the front in date, and may expire there while it waits for a buyer. What's
-  already in a slot has no dates, and is taken to sell. An item that expires on the delivery day can
-  only go at the front of an empty slot, and stock that has already expired counts as out of stock.
-- **Sharing.** A machine's days of supply are its items of a product divided by its daily sales of
-  that product, so its slots of one product count together. Each item goes to the machine with the
-  fewest that can still take one, and there to the slot that would run out first. It's the oldest
-  item that would stay fresh in that slot. An empty machine comes first, however slowly it sells.
-- **Totes.** All products are shared out together: each item goes to the machine and product with
-  the fewest days of supply that can still take one, which includes fitting the tote. When an item
-  doesn't fit, smaller products may still use the room. Where totes run out of room, even days of
-  supply come before packing the most items.
+### What's only tested
+**Reading the files is only tested.** That covers reading their cells, adding up the stock's rows,
+and refusing a mistake, such as stray quotes that would hide a row. It also covers evening out
+spaces, accents, apostrophes and hyphens, and telling which names differ only by capitals. Nothing
+but tests shows that good files do get lists, without a refusal or a panic.
 
-## What's proved, and what's tested
-The proofs start from the slots, the stock and the sizes as they were read, and end at the rows of
-the printed lists. They cover every run that prints lists. That good files do get lists, without a
-refusal or a panic, is only tested.
+**Some of the sharing is only tested.** The proofs don't cover the fair share of a slot whose tote
+is full. Nor do they say that it wouldn't be fairer to move an item in ahead of another slot's new
+items, or to exchange several at once, so src/exhaustive_model.tests compares the plan with every
+other way to pack thousands of small routes. src/stepwise_model.tests compares it with a plan that's
+made by following the rules for totes and samples slowly. That checks who wins a tie, and that the
+earlier slots get the last room in a tote when several samples want it. It also checks that a tote
+which holds each of the lists changes only the titles.
 
-Proved, that the plan is safe (src/plans.stet):
-- Each packed item is its slot's product, and reaches the front in date, by the rule above.
-- No slot is filled past its capacity.
-- Each item in stock is either packed once or left in the warehouse.
-- No machine's items take more room than its tote has.
+**The effect of capitals on the totals is only tested.** src/mixed_capitals.tests checks, on
+generated files, that changing capitals changes neither whether the files are accepted nor the total
+packed of each product, unless it reorders names under `--tote`. It also checks that the order of
+the rows changes nothing with `--sizes`.
 
-Proved, that it's shared well (`share` in src/sharing.stet, with the rules in src/fairness.stet).
-The first three count only the slots that sell, and the items in them. They treat a slot as full if
-its tote ends up with no room for one more of its product, so that slot's fair share is only tested.
-- No packed item could be moved to the back of a slot in a machine with fewer days of supply than
-  its own would have without it, unless room or freshness rules that out. The same goes for a
-  machine's slots.
-- No machine that sells a product and has room is left with none, while another is packed to hold
-  more than one.
-- Nothing that's left in the warehouse could go in a slot, and no other safe plan packs more of any
-  product.
-- Older stock goes first: nothing that's left in the warehouse could take the place of a newer item
-  in a slot that sells.
-- A tote's room goes to what would run out first. Say that a slot that sells could take an item
-  that's left in the warehouse, but its tote has no room. Taking out one packed item either wouldn't
-  make room, or would leave that item's product with no more days of supply than this slot's has.
-- Without `--sizes`, the order of the slots and of the stock changes nothing in the plan.
+**The look of the lists is only tested.** That covers laying the rows out as a table, the order of
+names such as A2 and A10, and printing each reason in its words on its slot's line. So is working
+out which day is today.
 
-Proved, about samples (in the same files). All of the above holds with them too:
-- A slot with no sales never gets more than one item, and gets none unless it was empty and
-  `--samples` was given.
-- Each slot that sells gets the same items, with the same dates, as it does without `--samples`.
-- A sample has the latest date that's left after the slots that sell and the earlier samples.
-- An empty slot with no sales and a capacity of at least 1 gets its sample, unless none of its
-  product is left in date by then, or its tote ends up without room for one.
-
-Proved, that a name is one name (src/main.stet and src/spelling.stet). Telling which names differ
-only by capitals is the job of `names.caseless`, which is only tested. Given that:
-- No slot is planned twice, whatever capitals its rows use.
-- Each machine, and each product that a slot has, is planned under one spelling, which is the slots
-  file's first by character code. Choosing it merges no other names, and changes nothing else.
-- The order of the slots and of the stock changes none of those spellings.
-
-Proved, that the lists are the plan (src/lists.stet and src/main.stet):
-- Each machine has one list. Its rows are the items planned for that machine, each once, slot by
-  slot and from front to back, and its title has their total. With `--tote`, it has the room that
-  they take, and the tote's. There's at least one list.
-- The lists are for the slots and stock that were read, and follow `--date` and `--samples`. They're
-  written once, as they were made.
-- The tote has the room that was given. With `--sizes`, each slot's product has the size that was
-  read for it, and otherwise 1.
-
-Proved, about the reasons (src/reasons.stet):
-- Each slot that isn't full is given a reason, and it's the true one, by the rules above.
-- The tote is only blamed when it has no room for one more of that product.
-
-Only tested:
-- That it wouldn't be fairer to move an item in ahead of another slot's new items, or to exchange
-  several at once. src/exhaustive_model.tests compares the plan with every other way to pack thousands of
-  small routes.
-- That changing capitals changes neither whether the files are accepted nor the total packed of each
-  product, unless it reorders names under `--tote`. src/mixed_capitals.tests tries that on generated files,
-  and also that the order of the rows changes nothing with `--sizes`.
-- That a tote which holds each of the lists changes only the titles. src/stepwise_model.tests tries that, and
-  compares the plan with one that's made by following the rules for totes and samples slowly.
-- That when several samples want the last room in a tote, the earlier slots get it.
-- Who wins a tie, the order of names such as A2 and A10, and which day is today.
-- Reading the files' cells, evening out their spaces, accents, apostrophes and hyphens, adding up
-  the stock's rows, and refusing a mistake, such as stray quotes that would hide a row.
-- Laying the rows out as a table.
-- Printing each reason in its words, on its slot's line under "Not full after loading".
-
-test/large.sh checks the printed lists for 5,000 machines of 60 slots against rules 1 to 5 in
-NOTES.md, and that shuffled rows and mixed capitals give the same lists. Planning those takes about
-2 seconds. The time grows with the number of items packed, and test/dates.sh checks that thousands
-of dates in the stock file add little to it. test/large_totes.sh checks the same route with totes,
-against rules 7 to 9 too, and planning it takes 3 to 5 seconds. test/large_samples.sh makes a fifth
-of its slots need a sample, and checks each sample, with totes and without.
+**Large routes are tested on the built command.** test/large.sh checks the printed lists for 5,000
+machines of 60 slots against rules 1 to 5 in NOTES.md, and that shuffled rows and mixed capitals
+give the same lists. Planning those takes about 2 seconds. The time grows with the number of items
+packed, and test/dates.sh checks that thousands of dates in the stock file add little to it.
+test/large_totes.sh checks the same route with totes, against rules 7 to 9 too, and planning it
+takes 3 to 5 seconds. test/large_samples.sh makes a fifth of its slots need a sample, and checks
+each sample, with totes and without.

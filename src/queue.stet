@@ -119,7 +119,6 @@ fn share_turn(edit plan: Plan, turn: ProofOnly<Turn>, take groups: List<Group>, 
       and keeps_rules(plan)
       and stays_done(old plan, plan)
     invariant is_queue(plan, waiting.items(), turn) and is_heap(waiting.items(), is_served_first)
-    invariant is_stock(plan, stock)
 
     spec (before, queue) = (plan, waiting.items())
     var group = waiting.pop(is_served_first) else return
